@@ -1,0 +1,149 @@
+// Sets of numbers, kept as ranges, so that "0-4095" costs no more than "7".
+
+// The numbers from `from` up to `to`, which is left out.
+pub data Span { from: Size, to: Size } where from < to
+
+// The spans are in order and never touch, so each set has just one form.
+pub type Ranges { pub readonly spans: List<Span> = [] }
+  claim every i in 0..@spans.size {
+    every j in 0..i { @spans[j].to < @spans[i].from }
+  }
+
+pub spec fn covers(spans: [Span], n: Int) -> Bool {
+  any span in spans { span.from <= n < span.to }
+}
+
+pub spec fn Ranges.holds(self, n: Int) -> Bool { covers(@spans, n) }
+
+pub fn empty() -> Ranges {
+  claim every n: Int { not result.holds(n) }
+
+  Ranges {}
+}
+
+pub fn of_span(span: Span) -> Ranges {
+  claim every n: Int { result.holds(n) == (span.from <= n < span.to) }
+
+  Ranges { spans: [span] }
+}
+
+pub fn single(number: Size) -> Ranges {
+  claim every n: Int { result.holds(n) == (n == number) }
+
+  of_span(Span { from: number, to: number + 1 })
+}
+
+pub fn Ranges.is_empty(self) -> Bool {
+  claim result == every n: Int { not @holds(n) }
+
+  prove if @spans.size > 0 { @holds(@spans[0].from) }
+  @spans.is_empty()
+}
+
+// How many numbers the set has.
+pub fn Ranges.count(self) -> Int { @spans.sum(span => span.to - span.from) }
+
+pub fn Ranges.lowest(self) -> Size? {
+  claim if result is some(low) { @holds(low) }
+  claim every n: Int {
+    if @holds(n) { result is some(low) and low <= n }
+  }
+
+  @spans.first()?.from
+}
+
+// Adds a span that starts no earlier than the last one does.
+fn Ranges.extend(edit self, span: Span) {
+  proved require every earlier in @spans { earlier.from <= span.from }
+  claim every n: Int {
+    @holds(n) == ((old self).holds(n) or span.from <= n < span.to)
+  }
+
+  claim every each in @spans { each.from <= span.from }
+
+  if @spans.last() is some(last) and span.from <= last.to {
+    @spans[@spans.size - 1] = Span { from: last.from, to: max(last.to, span.to) }
+  } else {
+    @spans.push(span)
+  }
+}
+
+pub fn Ranges.union(self, other: Ranges) -> Ranges {
+  claim every n: Int { result.holds(n) == (@holds(n) or other.holds(n)) }
+
+  var both = Ranges {}, i = 0, j = 0
+  while i < @spans.size or j < other.spans.size {
+    invariant 0 <= i <= @spans.size and 0 <= j <= other.spans.size
+    invariant every n: Int {
+      both.holds(n) == (covers(@spans[..i], n) or covers(other.spans[..j], n))
+    }
+
+    invariant every span in both.spans {
+      (i == @spans.size or span.from <= @spans[i].from)
+        and (j == other.spans.size or span.from <= other.spans[j].from)
+    }
+
+    if j == other.spans.size or (i < @spans.size and @spans[i].from <= other.spans[j].from) {
+      both.extend(@spans[i])
+      i += 1
+    } else {
+      both.extend(other.spans[j])
+      j += 1
+    }
+  }
+
+  both
+}
+
+pub fn Ranges.minus(self, other: Ranges) -> Ranges {
+  claim every n: Int { result.holds(n) == (@holds(n) and not other.holds(n)) }
+
+  // Every number below `done` has been decided, and the spans before i and j end by then.
+  var left = Ranges {}, i = 0, j = 0, done: Size = 0
+  while i < @spans.size {
+    invariant 0 <= i <= @spans.size and 0 <= j <= other.spans.size
+    invariant every n: Int {
+      left.holds(n) == (n < done and @holds(n) and not other.holds(n))
+    }
+
+    invariant every span in left.spans { span.from <= done }
+    invariant every k in 0..i { @spans[k].to <= done }
+    invariant every k in 0..j { other.spans[k].to <= done }
+
+    span = @spans[i]
+    from = max(span.from, done)
+    if span.to <= from {
+      i += 1
+    } else if j == other.spans.size or span.to <= other.spans[j].from {
+      left.extend(Span { from, to: span.to })
+      done = span.to
+    } else {
+      hole = other.spans[j]
+      if from < hole.from { left.extend(Span { from, to: hole.from }) }
+      done = max(from, hole.to)
+      j += 1
+    }
+  }
+
+  left
+}
+
+pub fn Ranges.intersection(self, other: Ranges) -> Ranges {
+  claim every n: Int { result.holds(n) == (@holds(n) and other.holds(n)) }
+
+  @minus(@minus(other))
+}
+
+// Writes the set as in "0-3,7". Past `max_spans` ranges, it says how many numbers it left out.
+pub fn Ranges.label(self, max_spans: Size) -> Text {
+  require max_spans >= 1
+
+  shown = Ranges { spans: @spans.first_items(max_spans) }
+  listed = shown.spans.map(span => span.label()).join(",")
+  left_out = @count() - shown.count()
+  if left_out == 0 { listed } else { "{listed} +{left_out} more" }
+}
+
+fn Span.label(self) -> Text {
+  if @to == @from + 1 { "{@from}" } else { "{@from}-{@to - 1}" }
+}

@@ -1,0 +1,33 @@
+import ./helpers { expand, members, set_of }
+
+type Small = Int where 0 <= it < 24
+
+fn small_numbers_where(is_wanted: fn(Int) -> Bool) -> List<Int> {
+  List.filled_by(24, n => Int(n)).filter(n => is_wanted(n))
+}
+
+test "sets agree with plain lists" (some_numbers: List<Small>, others: List<Small>) {
+  a = some_numbers.map(n => Int(n))
+  b = others.map(n => Int(n))
+  expect members(set_of(a).union(set_of(b))) == small_numbers_where(n => a.has(n) or b.has(n))
+  expect members(set_of(a).minus(set_of(b))) == small_numbers_where(n => a.has(n) and not b.has(n))
+  expect members(set_of(a).intersection(set_of(b)))
+    == small_numbers_where(n => a.has(n) and b.has(n))
+  expect set_of(a).count() == Set.of(a).size
+  expect set_of(a).lowest() == a.min()
+}
+
+test "neighbors join into one range, in whatever order they come" {
+  expect set_of([3, 1, 7, 2]).spans == [Span { from: 1, to: 4 }, Span { from: 7, to: 8 }]
+}
+
+test "a label expands to the set's numbers" (numbers: List<Small>) {
+  set = set_of(numbers.map(n => Int(n)))
+  expect expand(set.label(24)) == small_numbers_where(n => numbers.any(each => each == n))
+}
+
+test "a shortened label counts the numbers that it leaves out" {
+  set = set_of([0, 1, 2, 5, 8, 9, 11])
+  expect set.label(4) == "0-2,5,8-9,11"
+  expect set.label(2) == "0-2,5 +3 more"
+}
