@@ -1,4 +1,5 @@
-// Plain lists of numbers, to and from ranges, for the tests of several modules.
+// Plain ways to build and read ranges and call trees, for the tests of several modules.
+import ./calls { CallTree, Stack }
 import ./ranges { Ranges }
 
 pub fn set_of(numbers: [Int]) -> Ranges {
@@ -30,4 +31,36 @@ pub fn expand(label: Str) -> List<Int> {
 
 pub fn number(text: Str) -> Int {
   text.replace(",", "").to_int() else panic("expected a number")
+}
+
+// Reads a stack such as "main solve".
+pub fn stack(frames: Str) -> Stack { frames.words().map(frame => Text(frame)) }
+
+// With only a few stacks, generated ones often share calls, or end where another goes on.
+pub table Place | frames: Str {
+  nowhere       | ""
+  main          | "main"
+  solve         | "main solve"
+  recursion     | "main solve solve"
+  barrier       | "main solve barrier"
+  exit          | "main barrier"
+  helper        | "helper solve"
+}
+
+// Process number n is at `places[n]`, or has no stack if that's none.
+pub fn tree_of(places: [Place?]) -> CallTree {
+  var tree = calls.empty()
+  for process, place in places {
+    if place is some(known) {
+      tree = tree.merge(calls.of_stack(process, stack(known.frames)))
+    }
+  }
+
+  tree
+}
+
+// Returns every stack that the tree lists the process under.
+pub fn stacks_of(tree: CallTree, process: Int) -> List<Text> {
+  groups = tree.groups().filter(group => members(group.processes).has(process))
+  groups.map(group => group.stack.join(" "))
 }

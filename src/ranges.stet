@@ -13,7 +13,11 @@ pub spec fn covers(spans: [Span], n: Int) -> Bool {
   any span in spans { span.from <= n < span.to }
 }
 
-pub spec fn Ranges.holds(self, n: Int) -> Bool { covers(@spans, n) }
+pub spec fn Ranges.holds(self, n: Int) -> Bool {
+  opaque
+
+  covers(@spans, n)
+}
 
 pub fn empty() -> Ranges {
   claim every n: Int { not result.holds(n) }

@@ -1,0 +1,226 @@
+// The merged call tree: many processes' stacks, with the calls that they share stored once.
+import ./ranges { Ranges }
+
+// A process's active calls, outermost first.
+pub type Stack = List<Text>
+
+pub data Call { frame: Text, tree: CallTree }
+
+pub type CallTree {
+  pub readonly processes: Ranges,  // all whose stacks reach this branch
+  pub readonly ending: Ranges,     // those whose stacks end here
+  pub readonly calls: List<Call>,
+}
+  // A branch is labeled with just the processes that end in it or below it.
+  claim every p: Int {
+    @processes.holds(p) == (@ending.holds(p) or reaches(@calls, p))
+  }
+  // No process both ends here and goes on.
+  claim every p: Int { not (@ending.holds(p) and reaches(@calls, p)) }
+  claim are_apart(@calls)
+
+pub spec fn reaches(calls: [Call], p: Int) -> Bool {
+  any call in calls { call.tree.processes.holds(p) }
+}
+
+// No two calls have the same frame, or a process in common.
+pub spec fn are_apart(calls: [Call]) -> Bool {
+  every i in 0..calls.size {
+    every j in 0..i {
+      calls[i].frame != calls[j].frame and every p: Int {
+        not (calls[i].tree.processes.holds(p) and calls[j].tree.processes.holds(p))
+      }
+    }
+  }
+}
+
+spec fn Call.leads_to(self, stack: [Text], p: Int) -> Bool {
+  stack.size > 0 and @frame == stack[0] and @tree.ends_at(stack[1..], p)
+}
+
+spec fn leads_to(calls: [Call], stack: [Text], p: Int) -> Bool {
+  any call in calls { call.leads_to(stack, p) }
+}
+
+// Whether following `stack` down the tree leads to an ending that lists process `p`.
+pub spec fn CallTree.ends_at(self, stack: [Text], p: Int) -> Bool {
+  claim if result { @processes.holds(p) }
+
+  if stack.size == 0 { return @ending.holds(p) }
+  any call in @calls { call.frame == stack[0] and call.tree.ends_at(stack[1..], p) }
+}
+
+// A process is never at two stack endings.
+pub proof fn has_one_stack(tree: CallTree, a: [Text], b: [Text], p: Int) {
+  claim if tree.ends_at(a, p) and tree.ends_at(b, p) { a == b }
+
+  if a.size > 0 and b.size > 0 {
+    if tree.calls.first_where(call => call.tree.processes.holds(p)) is some(call) {
+      has_one_stack(call.tree, a[1..], b[1..], p)
+    }
+  }
+}
+
+// The stack of a process that's in the tree, which shows that each has an ending.
+pub spec fn CallTree.stack_of(self, p: Int) -> [Text] {
+  claim if @processes.holds(p) { @ends_at(result, p) }
+
+  call = @calls.first_where(each => each.tree.processes.holds(p)) else return []
+  [call.frame] + call.tree.stack_of(p)
+}
+
+pub fn empty() -> CallTree {
+  claim every p: Int { not result.processes.holds(p) }
+
+  CallTree { processes: ranges.empty(), ending: ranges.empty(), calls: [] }
+}
+
+// The tree of one process's stack.
+pub fn of_stack(process: Size, stack: [Text]) -> CallTree {
+  claim every p: Int { result.processes.holds(p) == (p == process) }
+  claim result.ends_at(stack, process)
+
+  processes = ranges.single(process)
+  [frame, ..] = stack else return CallTree { processes, ending: processes, calls: [] }
+  call = Call { frame, tree: of_stack(process, stack[1..]) }
+  CallTree { processes, ending: ranges.empty(), calls: [call] }
+}
+
+pub fn CallTree.without(self, gone: Ranges) -> CallTree {
+  claim every p: Int {
+    result.processes.holds(p) == (@processes.holds(p) and not gone.holds(p))
+  }
+
+  claim every stack: [Text], p: Int {
+    result.ends_at(stack, p) == (@ends_at(stack, p) and not gone.holds(p))
+  }
+
+  gone_here = @processes.intersection(gone)
+  if gone_here.is_empty() { return self }
+
+  var calls = List<Call>()
+  for at, call in @calls {
+    invariant are_apart(calls)
+    invariant every kept in calls {
+      any k in 0..at { @calls[k].frame == kept.frame }
+    }
+
+    invariant every p: Int {
+      reaches(calls, p) == (reaches(@calls[..at], p) and not gone_here.holds(p))
+    }
+
+    invariant every stack: [Text], p: Int {
+      leads_to(calls, stack, p) == (leads_to(@calls[..at], stack, p) and not gone_here.holds(p))
+    }
+
+    tree = call.tree.without(gone_here)
+    if not tree.processes.is_empty() { calls.push(Call { frame: call.frame, tree }) }
+  }
+
+  CallTree { processes: @processes.minus(gone_here), ending: @ending.minus(gone_here), calls }
+}
+
+// Merges two trees that have no process in common.
+fn join(a: CallTree, b: CallTree) -> CallTree {
+  proved require every p: Int { not (a.processes.holds(p) and b.processes.holds(p)) }
+  claim every p: Int {
+    result.processes.holds(p) == (a.processes.holds(p) or b.processes.holds(p))
+  }
+
+  claim every stack: [Text], p: Int {
+    result.ends_at(stack, p) == (a.ends_at(stack, p) or b.ends_at(stack, p))
+  }
+
+  var calls = copy a.calls
+  for at, call in b.calls {
+    invariant are_apart(calls)
+    invariant every p: Int {
+      reaches(calls, p) == (reaches(a.calls, p) or reaches(b.calls[..at], p))
+    }
+
+    invariant every stack: [Text], p: Int {
+      leads_to(calls, stack, p)
+        == (leads_to(a.calls, stack, p) or leads_to(b.calls[..at], stack, p))
+    }
+
+    add_call(edit calls, call)
+  }
+
+  CallTree { processes: a.processes.union(b.processes), ending: a.ending.union(b.ending), calls }
+}
+
+fn add_call(edit calls: List<Call>, call: Call) {
+  proved require are_apart(calls)
+  proved require every p: Int { not (reaches(calls, p) and call.tree.processes.holds(p)) }
+  claim are_apart(calls)
+  claim every p: Int {
+    reaches(calls, p) == (reaches(old calls, p) or call.tree.processes.holds(p))
+  }
+
+  claim every stack: [Text], p: Int {
+    leads_to(calls, stack, p) == (leads_to(old calls, stack, p) or call.leads_to(stack, p))
+  }
+
+  if calls.find_where(other => other.frame == call.frame) is some(at) {
+    calls[at].tree = join(calls[at].tree, call.tree)
+  } else {
+    calls.push(call)
+  }
+}
+
+// Merges two trees. A process that's in both keeps its stack from this one.
+pub fn CallTree.merge(self, other: CallTree) -> CallTree {
+  claim every p: Int {
+    result.processes.holds(p) == (@processes.holds(p) or other.processes.holds(p))
+  }
+
+  claim every stack: [Text], p: Int {
+    result.ends_at(stack, p)
+      == if @processes.holds(p) { @ends_at(stack, p) } else { other.ends_at(stack, p) }
+  }
+
+  join(self, other.without(@processes))
+}
+
+// The processes whose stacks end in the same place.
+pub data Group { stack: Stack, processes: Ranges }
+
+pub fn CallTree.groups(self) -> List<Group> {
+  claim every group in result {
+    every p: Int { group.processes.holds(p) == @ends_at(group.stack, p) }
+  }
+
+  claim every p: Int { @processes.holds(p) == is_grouped(result, p) }
+
+  var groups = List<Group>()
+  if not @ending.is_empty() { groups.push(Group { stack: [], processes: @ending }) }
+  for at, call in @calls {
+    invariant every group in groups {
+      every p: Int { group.processes.holds(p) == @ends_at(group.stack, p) }
+    }
+
+    invariant every p: Int {
+      is_grouped(groups, p) == (@ending.holds(p) or reaches(@calls[..at], p))
+    }
+
+    groups.append(call.groups())
+  }
+
+  groups
+}
+
+fn Call.groups(self) -> List<Group> {
+  claim every group in result {
+    group.stack.size > 0
+      and group.stack[0] == @frame
+      and every p: Int { group.processes.holds(p) == @leads_to(group.stack, p) }
+  }
+
+  claim every p: Int { @tree.processes.holds(p) == is_grouped(result, p) }
+
+  @tree.groups().map(group => Group { ..group, stack: [@frame] + group.stack })
+}
+
+pub spec fn is_grouped(groups: [Group], p: Int) -> Bool {
+  any group in groups { group.processes.holds(p) }
+}

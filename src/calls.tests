@@ -1,0 +1,33 @@
+import ./helpers { Place, members, set_of, stacks_of, tree_of }
+
+fn place_of(places: [Place?], process: Int) -> Place? { try places.get(process) }
+
+fn listed(place: Place?) -> List<Text> {
+  if place is some(known) { [known.frames] } else { [] }
+}
+
+test "shared calls are stored once, with the ranges of all that pass through" {
+  tree = tree_of([:barrier, :barrier, :solve, :exit, none, :barrier])
+  [main] = tree.calls else panic("expected one outermost call")
+  expect main.tree.processes.label(9) == "0-3,5"
+  expect main.tree.calls.map(call => "{call.frame} {call.tree.processes.label(9)}")
+    == ["solve 0-2,5", "barrier 3"]
+  expect tree.groups().map(group => "{group.stack.join(" ")}: {group.processes.label(9)}")
+    == ["main solve: 2", "main solve barrier: 0-1,5", "main barrier: 3"]
+}
+
+test "a merge lists each process once, with its stack from the first tree that has it" (
+  a: List<Place?>,
+  b: List<Place?>,
+) {
+  merged = tree_of(a).merge(tree_of(b))
+  for process in 0..=max(a.size, b.size) {
+    expect stacks_of(merged, process) == listed(place_of(a, process) else place_of(b, process))
+  }
+}
+
+test "taking processes out leaves no empty branch" {
+  tree = tree_of([:barrier, :exit, :helper]).without(set_of([0, 2]))
+  expect tree == tree_of([none, :exit])
+  expect members(tree.processes) == [1]
+}
