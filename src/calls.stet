@@ -224,3 +224,35 @@ fn Call.groups(self) -> List<Group> {
 pub spec fn is_grouped(groups: [Group], p: Int) -> Bool {
   any group in groups { group.processes.holds(p) }
 }
+
+// The processes that have the same stack in both trees.
+pub fn CallTree.agreeing(self, other: CallTree) -> Ranges {
+  claim every stack: [Text], p: Int {
+    if @ends_at(stack, p) { result.holds(p) == other.ends_at(stack, p) }
+  }
+
+  claim every p: Int {
+    if result.holds(p) { @processes.holds(p) }
+  }
+
+  var same = @ending.intersection(other.ending)
+  for at, call in @calls {
+    invariant every p: Int {
+      if same.holds(p) { @ending.holds(p) or reaches(@calls[..at], p) }
+    }
+
+    invariant every p: Int {
+      if @ending.holds(p) { same.holds(p) == other.ending.holds(p) }
+    }
+
+    invariant every stack: [Text], p: Int {
+      if leads_to(@calls[..at], stack, p) { same.holds(p) == other.ends_at(stack, p) }
+    }
+
+    if other.calls.first_where(each => each.frame == call.frame) is some(twin) {
+      same = same.union(call.tree.agreeing(twin.tree))
+    }
+  }
+
+  same
+}
