@@ -78,7 +78,9 @@ pub fn empty() -> CallTree {
 // The tree of one process's stack.
 pub fn of_stack(process: Size, stack: [Text]) -> CallTree {
   claim every p: Int { result.processes.holds(p) == (p == process) }
-  claim result.ends_at(stack, process)
+  claim every other: [Text], p: Int {
+    result.ends_at(other, p) == (p == process and other == stack)
+  }
 
   processes = ranges.single(process)
   [frame, ..] = stack else return CallTree { processes, ending: processes, calls: [] }

@@ -1,0 +1,137 @@
+// The rules that each collector follows, the front end included. A collector sees only its own
+// messages and its timer, and answers each with a list of things to do.
+import ./calls
+import ./layout { Node }
+import ./messages { Message, Report }
+import ./motion { History }
+
+// A collector asks again at this interval, and gives up on a child after this many asks in a row
+// that get no reply.
+pub const retry_interval = 50ms
+pub const patience = 8
+
+pub type Action =
+  | send(to: Node, Message)
+  | set_timer(sample: Size)  // call `on_timer` after `retry_interval`
+
+pub type Collector {
+  children: List<Node>,
+  pub readonly history: History = History.new(),
+  pub readonly sample: Size = 0,    // the newest that anyone has asked for
+  waiting: Map<Node, Int> = Map(),  // the children yet to answer, and the asks that each ignored
+  askers: List<Node> = [],
+  answers: List<Report> = [],
+  report: Report = Report {},  // the merged answers, once nobody is left to wait for
+}
+
+pub fn Collector.new(take children: List<Node>) -> Collector {
+  require not children.is_empty()
+
+  Collector { children }
+}
+
+// Whether the collector holds `stack` as the one of process `p` in its current sample.
+pub spec fn Collector.knows(self, stack: [Text], p: Int) -> Bool {
+  @report.tree.ends_at(stack, p) or any answer in @answers { answer.tree.ends_at(stack, p) }
+}
+
+// Whether the message gives `stack` as the one of process `p` in this sample.
+pub spec fn tells(from: Node, message: Message, sample: Int, stack: [Text], p: Int) -> Bool {
+  match message {
+    :stack(about, frames) => about == sample and frames == stack and from is :process(n) and n == p
+    :report(about, report) => about == sample and report.tree.ends_at(stack, p)
+    :ask(_) | :working(_) => false
+  }
+}
+
+// Whether the only report among the actions is the collector's own, under its sample's number.
+pub spec fn Collector.vouches_for(self, actions: [Action]) -> Bool {
+  every action in actions {
+    if action is :send(_, :report(sample, report)) {
+      sample == @sample and identical(report, @report)
+    }
+  }
+}
+
+pub fn Collector.on_message(edit self, from: Node, take message: Message) -> List<Action> {
+  // A stack is never made up, given to the wrong process or carried into another sample.
+  claim every stack: [Text], p: Int {
+    if @knows(stack, p) {
+      (@sample == old @sample and (old self).knows(stack, p))
+        or tells(from, old message, @sample, stack, p)
+    }
+  }
+
+  claim @vouches_for(result)
+
+  match take message {
+    :ask(sample) => return @answer_ask(from, sample)
+    :working(sample) => if @awaits(from, sample) { @waiting[from] = 0 }
+    :stack(sample, stack) => if @awaits(from, sample) and from is :process(process) {
+      return @accept(from, Report { tree: calls.of_stack(process, stack) })
+    }
+    :report(sample, report) => if @awaits(from, sample) { return @accept(from, report) }
+  }
+
+  []
+}
+
+pub fn Collector.on_timer(edit self, sample: Size) -> List<Action> {
+  claim @sample == old @sample
+  claim every stack: [Text], p: Int {
+    if @knows(stack, p) { (old self).knows(stack, p) }
+  }
+
+  claim @vouches_for(result)
+
+  if sample != @sample or @waiting.is_empty() { return [] }
+
+  @waiting.retain((_, ignored) => ignored < patience)
+  if @waiting.is_empty() { @finish() } else { @ask_children() }
+}
+
+fn Collector.awaits(self, child: Node, sample: Size) -> Bool {
+  sample == @sample and @waiting.has(child)
+}
+
+fn Collector.answer_ask(edit self, asker: Node, sample: Size) -> List<Action> {
+  if sample < @sample { return [] }
+
+  var actions = List<Action>()
+  if sample > @sample {
+    @sample = sample
+    @waiting = Map.of(@children, child => (child, 0))
+    @askers = []
+    @answers = []
+    @report = Report {}
+    actions = @ask_children()
+  }
+
+  @askers.push_unique(asker)
+  reply: Message = if @waiting.is_empty() { :report(sample, @report) } else { :working(sample) }
+  actions + [:send(asker, reply)]
+}
+
+fn Collector.ask_children(edit self) -> List<Action> {
+  var actions: List<Action> = [:set_timer(@sample)]
+  for child in @waiting.keys() {
+    @waiting.increment(child)
+    actions.push(:send(child, :ask(@sample)))
+  }
+
+  actions
+}
+
+fn Collector.accept(edit self, child: Node, take answer: Report) -> List<Action> {
+  _ = @waiting.swap_remove(child)
+  @answers.push(answer)
+  if @waiting.is_empty() { @finish() } else { [] }
+}
+
+fn Collector.finish(edit self) -> List<Action> {
+  merged = messages.combine(@answers)
+  @answers = []
+  @history.record(merged.tree, merged.moved)
+  @report = Report { ..merged, moved: @history.moved }
+  @askers.map(asker => Action.send(asker, :report(@sample, @report)))
+}

@@ -1,0 +1,40 @@
+// What the nodes say to each other. Any message may be lost, late or out of order.
+import ./calls { CallTree, Stack }
+import ./ranges { Ranges }
+
+// Each message starts with the number of the sample that it's about. They count from 1.
+pub type Message =
+  | ask(Size)             // from a parent, again and again until it has the answer
+  | working(Size)         // from a collector that's alive, but is waiting for its own children
+  | stack(Size, Stack)    // a process's answer
+  | report(Size, Report)  // a collector's answer
+
+pub data Report {
+  tree: CallTree = calls.empty(),
+  moved: Ranges = ranges.empty(),  // the processes that were seen to move, in any sample so far
+}
+
+// Merges by halves, so that a collector with thousands of children doesn't take quadratic time.
+pub fn combine(reports: [Report]) -> Report {
+  // No process is dropped, and none gets a stack that it wasn't reported with.
+  claim every p: Int {
+    result.tree.processes.holds(p) == any report in reports { report.tree.processes.holds(p) }
+  }
+
+  claim every stack: [Text], p: Int {
+    if result.tree.ends_at(stack, p) {
+      any report in reports { report.tree.ends_at(stack, p) }
+    }
+  }
+
+  claim every p: Int {
+    result.moved.holds(p) == any report in reports { report.moved.holds(p) }
+  }
+
+  if reports.is_empty() { return Report {} }
+  if reports.size == 1 { return reports[0] }
+
+  a = combine(reports[..reports.size / 2])
+  b = combine(reports[reports.size / 2..])
+  Report { tree: a.tree.merge(b.tree), moved: a.moved.union(b.moved) }
+}
