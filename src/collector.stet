@@ -1,9 +1,10 @@
 // The rules that each collector follows, the front end included. A collector sees only its own
 // messages and its timer, and answers each with a list of things to do.
 import ./calls
-import ./layout { Node }
+import ./layout { Layout, Node }
 import ./messages { Message, Report }
 import ./motion { History }
+import ./ranges { Ranges }
 
 // A collector asks again at this interval, and gives up on a child after this many asks in a row
 // that get no reply.
@@ -15,7 +16,8 @@ pub type Action =
   | set_timer(sample: Size)  // call `on_timer` after `retry_interval`
 
 pub type Collector {
-  children: List<Node>,
+  children: List<Node>,           // including those that it has adopted
+  lost: Ranges = ranges.empty(),  // the collectors that it, or one below it, has given up on
   pub readonly history: History = History.new(),
   pub readonly sample: Size = 0,    // the newest that anyone has asked for
   waiting: Map<Node, Int> = Map(),  // the children yet to answer, and the asks that each ignored
@@ -76,7 +78,7 @@ pub fn Collector.on_message(edit self, from: Node, take message: Message) -> Lis
   []
 }
 
-pub fn Collector.on_timer(edit self, sample: Size) -> List<Action> {
+pub fn Collector.on_timer(edit self, sample: Size, layout: Layout) -> List<Action> {
   claim @sample == old @sample
   claim every stack: [Text], p: Int {
     if @knows(stack, p) { (old self).knows(stack, p) }
@@ -86,8 +88,24 @@ pub fn Collector.on_timer(edit self, sample: Size) -> List<Action> {
 
   if sample != @sample or @waiting.is_empty() { return [] }
 
-  @waiting.retain((_, ignored) => ignored < patience)
+  for child in @waiting.keys() {
+    if @waiting[child] < patience { continue }
+    _ = @waiting.swap_remove(child)
+    if child is :collector(number) { @adopt_children_of(number, layout) }
+  }
+
   if @waiting.is_empty() { @finish() } else { @ask_children() }
+}
+
+// The silent collector may only be slow. That's safe, since nothing more from it is accepted, and
+// its children answer anyone who asks. If some of them have crashed too, they're adopted in turn.
+fn Collector.adopt_children_of(edit self, silent: Size, layout: Layout) {
+  @lost = @lost.union(ranges.single(silent))
+  @children.retain(child => child != :collector(silent))
+  for orphan in layout.children(silent) {
+    @children.push(orphan)
+    @waiting[orphan] = 0
+  }
 }
 
 fn Collector.awaits(self, child: Node, sample: Size) -> Bool {
@@ -132,6 +150,7 @@ fn Collector.finish(edit self) -> List<Action> {
   merged = messages.combine(@answers)
   @answers = []
   @history.record(merged.tree, merged.moved)
-  @report = Report { ..merged, moved: @history.moved }
+  @lost = @lost.union(merged.lost)
+  @report = Report { tree: merged.tree, moved: @history.moved, lost: @lost }
   @askers.map(asker => Action.send(asker, :report(@sample, @report)))
 }

@@ -12,6 +12,7 @@ pub type Message =
 pub data Report {
   tree: CallTree = calls.empty(),
   moved: Ranges = ranges.empty(),  // the processes that were seen to move, in any sample so far
+  lost: Ranges = ranges.empty(),   // the collectors whose children have been adopted
 }
 
 // Merges by halves, so that a collector with thousands of children doesn't take quadratic time.
@@ -36,5 +37,5 @@ pub fn combine(reports: [Report]) -> Report {
 
   a = combine(reports[..reports.size / 2])
   b = combine(reports[reports.size / 2..])
-  Report { tree: a.tree.merge(b.tree), moved: a.moved.union(b.moved) }
+  Report { tree: a.tree.merge(b.tree), moved: a.moved.union(b.moved), lost: a.lost.union(b.lost) }
 }
