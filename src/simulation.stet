@@ -1,0 +1,132 @@
+// Runs the collectors and the processes on the simulated network, and crashes collectors on cue.
+import random
+import ./calls { CallTree, Stack }
+import ./collector { Action, Collector, retry_interval }
+import ./layout { Layout, Node, Positive, front_end }
+import ./messages { Message, Report }
+import ./network { Conditions, Network }
+import ./ranges { Ranges }
+import ./sample { Sample }
+
+// The collector stops for good, this long after the sample begins.
+pub data Crash { collector: Positive, sample: Positive, after: Duration }
+
+pub data Plan {
+  layout: Layout,
+  sample_count: Positive,
+  conditions: Conditions = Conditions {},
+  crashes: List<Crash> = [],
+}
+
+pub data Outcome {
+  samples: List<Sample>,
+  still: CallTree,  // the processes that never moved
+  moved: Ranges,
+  lost: Ranges,  // the collectors whose children were adopted
+  elapsed: Duration,
+  sent: Int,
+  dropped: Int,
+}
+
+type Event =
+  | delivery(from: Node, to: Node, Message)
+  | timer(collector: Size, sample: Size)
+  | crash(collector: Size)
+
+type World {
+  layout: Layout,
+  network: Network<Event>,
+  collectors: List<Collector?>,  // by number, with none for one that has crashed
+  report: Report? = none,        // the front end's answer, until the operator takes it
+}
+
+// `stack_at` gives a process's stack in a sample, or none if it doesn't answer.
+pub fn run(plan: Plan, rng: random.Rng, stack_at: fn(Size, Size) -> Stack?) -> Outcome {
+  var world = World.new(plan, rng), samples = List<Sample>(), lost = ranges.empty()
+  for number in 1..=plan.sample_count {
+    for crash in plan.crashes {
+      if crash.sample == number { world.network.schedule(crash.after, :crash(crash.collector)) }
+    }
+
+    report = world.take_sample(number, stack_at)
+    samples.push(Sample.new(plan.layout.process_count, report.tree))
+    lost = report.lost
+  }
+
+  top = world.collectors[front_end] else panic("the front end never crashes")
+  Outcome {
+    samples,
+    still: top.history.still(),
+    moved: top.history.moved,
+    lost,
+    elapsed: world.network.now,
+    sent: world.network.sent,
+    dropped: world.network.dropped,
+  }
+}
+
+fn World.new(plan: Plan, rng: random.Rng) -> World {
+  count = plan.layout.collector_count() + 1
+  World {
+    layout: plan.layout,
+    network: network.new<Event>(plan.conditions, rng),
+    collectors: List.filled_by(count, number => some(Collector.new(plan.layout.children(number)))),
+  }
+}
+
+// Messages that are still on their way when this returns arrive during the next sample.
+fn World.take_sample(edit self, number: Size, stack_at: fn(Size, Size) -> Stack?) -> Report {
+  @deliver(:operator, :collector(front_end), :ask(number), stack_at)
+  loop {
+    if @report.take() is some(report) { return report }
+    event = @network.next() else panic("the front end keeps a timer until it has reported")
+    match take event {
+      :delivery(from, to, message) => @deliver(from, to, message, stack_at)
+      :timer(collector, sample) => @fire_timer(collector, sample)
+      :crash(collector) => @collectors[collector] = none
+    }
+  }
+}
+
+fn World.deliver(
+  edit self,
+  from: Node,
+  to: Node,
+  take message: Message,
+  stack_at: fn(Size, Size) -> Stack?,
+) {
+  match to {
+    :operator => if take message is :report(_, report) { @report = report }
+    // A process has just one rule: it tells its stack to whoever asks.
+    :process(process) => if message is :ask(sample) and stack_at(process, sample) is some(stack) {
+      @send(to, from, :stack(sample, stack))
+    }
+    :collector(number) => {
+      edit collector = @collectors[number] else return
+      @perform(number, collector.on_message(from, message))
+    }
+  }
+}
+
+fn World.fire_timer(edit self, number: Size, sample: Size) {
+  edit collector = @collectors[number] else return
+  @perform(number, collector.on_timer(sample, @layout))
+}
+
+fn World.perform(edit self, collector: Size, take actions: List<Action>) {
+  for action in take actions {
+    match take action {
+      :send(to, message) => @send(:collector(collector), to, message)
+      :set_timer(sample) => @network.schedule(retry_interval, :timer(collector, sample))
+    }
+  }
+}
+
+fn World.send(edit self, from: Node, to: Node, take message: Message) {
+  // The front end is part of the command, so its answers don't cross the network.
+  if to is :operator {
+    @network.schedule(0ms, :delivery(from, to, message))
+  } else {
+    @network.send(:delivery(from, to, message))
+  }
+}

@@ -1,0 +1,123 @@
+import ./helpers { Place, expand, members, stack, stacks_of }
+import ./network { Percent }
+
+// A generated job: where each process is in each of three samples, or none if it doesn't answer.
+type Script = List<[Place?; 3]> where 1 <= it.size <= 24
+type SmallFanout = Int where 2 <= it <= 4
+
+data Mishap { victim: u8, sample: u8, after_ms: u8 }
+
+fn run_script(
+  script: Script,
+  fanout: SmallFanout,
+  conditions: Conditions,
+  mishaps: [Mishap],
+  seed: Int,
+) -> Outcome {
+  layout = Layout.new(script.size, fanout)
+  var plan = Plan { layout, sample_count: 3, conditions }
+  for mishap in mishaps {
+    if layout.collector_count() == 0 { break }
+    plan.crashes.push(Crash {
+      collector: 1 + Int(mishap.victim) % layout.collector_count(),
+      sample: 1 + Int(mishap.sample) % 3,
+      after: Duration.from_ms(mishap.after_ms),
+    })
+  }
+
+  run(plan, random.new(seed), (process, sample) => stack((try script[process][sample - 1]).frames))
+}
+
+fn is_still(places: [Place]) -> Bool {
+  places.size >= 2 and places.all(place => place == places[0])
+}
+
+test "crashes cost no process, and the stuck ones are all found" (
+  script: Script,
+  fanout: SmallFanout,
+  mishaps: List<Mishap>,
+  seed: Int,
+) {
+  outcome = run_script(script, fanout, Conditions {}, mishaps, seed)
+  expect outcome.samples.size == 3
+  for process, places in script {
+    for index, sample in outcome.samples {
+      expected: List<Text> = if places[index] is some(place) { [place.frames] } else { [] }
+      expect stacks_of(sample.tree, process) == expected
+      expect members(sample.missing).has(process) == expected.is_empty()
+    }
+
+    answered = places.filter_map(place => place)
+    expect members(outcome.still.processes).has(process) == is_still(answered)
+  }
+}
+
+// Delays of up to 765ms outlast a collector's patience, so live ones get given up on too.
+test "whatever is lost or late, each process is at its own stack or missing" (
+  script: Script,
+  fanout: SmallFanout,
+  mishaps: List<Mishap>,
+  loss: Percent,
+  delay: u8,
+  seed: Int,
+) {
+  conditions = Conditions { loss, max_delay: Duration.from_ms(3 * Int(delay)) }
+  outcome = run_script(script, fanout, conditions, mishaps, seed)
+  for process, places in script {
+    var arrived = List<Place>()
+    for index, sample in outcome.samples {
+      if members(sample.missing).has(process) {
+        expect stacks_of(sample.tree, process).is_empty()
+      } else {
+        place = places[index] else panic("a silent process isn't missing")
+        expect stacks_of(sample.tree, process) == [place.frames]
+        arrived.push(place)
+      }
+    }
+
+    answered = places.filter_map(place => place)
+    is_called_still = members(outcome.still.processes).has(process)
+    if is_called_still { expect is_still(arrived) }
+    if is_still(answered) and is_still(arrived) { expect is_called_still }
+    if members(outcome.moved).has(process) { expect answered.size >= 2 and not is_still(answered) }
+  }
+}
+
+fn run_in_main(plan: Plan) -> Outcome { run(plan, random.new(1), (_, _) => stack("main")) }
+
+test "any two collectors can crash at any moment of a sample" {
+  for first in 1..=6 {
+    for second in first..=6 {
+      for ms in 0..=45 by 3 {
+        crashes: List<Crash> = [
+          Crash { collector: first, sample: 1, after: Duration.from_ms(ms) },
+          Crash { collector: second, sample: 1, after: Duration.from_ms(45 - ms) },
+        ]
+        outcome = run_in_main(Plan { layout: Layout.new(8, 2), sample_count: 3, crashes })
+        expect outcome.samples.all(sample => sample.missing.is_empty())
+        expect members(outcome.lost) == Set.of([first, second]).keys()
+      }
+    }
+  }
+}
+
+test "the front end adopts every process if all the collectors crash" {
+  crashes = List.filled_by(14, i => Crash { collector: i + 1, sample: 1, after: 0ms })
+  outcome = run_in_main(Plan { layout: Layout.new(16, 2), sample_count: 2, crashes })
+  expect outcome.samples.all(sample => sample.tree.processes.label(9) == "0-15")
+  expect outcome.lost.label(9) == "1-14"
+}
+
+test "retries make up for lost messages" {
+  conditions = Conditions { loss: 10 }
+  outcome = run_in_main(Plan { layout: Layout.new(200, 4), sample_count: 2, conditions })
+  expect outcome.dropped > 100 and outcome.lost.is_empty()
+  expect outcome.samples.all(sample => sample.missing.is_empty())
+}
+
+test "a sample ends even if no message arrives" {
+  conditions = Conditions { loss: 100 }
+  outcome = run_in_main(Plan { layout: Layout.new(16, 2), sample_count: 2, conditions })
+  expect outcome.samples.all(sample => sample.missing.label(9) == "0-15")
+  expect outcome.still.processes.is_empty()
+}
