@@ -1,0 +1,52 @@
+import random
+import ./calls { Stack }
+import ./helpers { stack }
+import ./layout { Layout }
+import ./simulation { Plan }
+
+// Diagnoses three samples of 25 processes, where a group of up to five is unusual.
+fn diagnose_job(stack_at: fn(Size, Size) -> Stack?) -> Diagnosis {
+  diagnose(
+    simulation.run(Plan { layout: Layout.new(25, 4), sample_count: 3 }, random.new(1), stack_at)
+  )
+}
+
+fn labels(groups: [Group]) -> List<Text> { groups.map(group => group.processes.label(9)) }
+
+fn picked(diagnosis: Diagnosis) -> List<Int> { diagnosis.picks.map(each => Int(each.process)) }
+
+test "small groups are unusual, and are picked before the rest" {
+  diagnosis = diagnose_job((process, sample) => match process {
+    0..=5 => stack("barrier")
+    6..=10 => stack("read")
+    11 => stack("lock")
+    12 => none
+    else => stack("step_{sample}")
+  })
+
+  expect labels(diagnosis.unusual) == ["11", "6-10"]
+  expect labels(diagnosis.common) == ["0-5"]
+  expect diagnosis.suspects().label(9) == "6-11"
+  expect picked(diagnosis) == [11, 6, 12, 0, 13]
+}
+
+test "a stuck process is singled out even where others pass through" {
+  diagnosis =
+    diagnose_job((process, sample) => stack("step_{if process == 9 { 3 } else { sample }}"))
+  expect labels(diagnosis.unusual) == ["9"]
+}
+
+test "a process that still answers stands for its group" {
+  diagnosis = diagnose_job((process, sample) => if process == 0 and sample == 3 {
+    none
+  } else {
+    stack("barrier")
+  })
+
+  expect picked(diagnosis) == [1]
+}
+
+test "only a few are picked, however many groups are unusual" {
+  diagnosis = diagnose_job((process, _) => stack("place_{process}"))
+  expect diagnosis.unusual.size == 25 and diagnosis.picks.size == 5
+}
