@@ -40,12 +40,46 @@ pub fn single(number: Size) -> Ranges {
 pub fn Ranges.is_empty(self) -> Bool {
   claim result == every n: Int { not @holds(n) }
 
+  claim if result { @exact_count() == 0 }
+
   prove if @spans.size > 0 { @holds(@spans[0].from) }
   @spans.is_empty()
 }
 
+pub spec fn Ranges.exact_count(self) -> Int { @spans.sum(span => span.to - span.from) }
+
 // How many numbers the set has.
-pub fn Ranges.count(self) -> Int { @spans.sum(span => span.to - span.from) }
+pub fn Ranges.count(self) -> Int {
+  claim result == @exact_count()
+
+  @spans.sum(span => span.to - span.from)
+}
+
+// The count is what you'd get by testing each number in turn.
+pub proof fn counts_members(set: Ranges, limit: Size) {
+  require every span in set.spans { span.to <= limit }
+  claim set.exact_count() == range_list(0, limit).count(n => set.holds(n))
+
+  counts_covered(set.spans, limit)
+}
+
+proof fn counts_covered(spans: [Span], limit: Int) {
+  require limit >= 0, every span in spans { span.to <= limit }
+  require every i in 0..spans.size {
+    every j in 0..i { spans[j].to < spans[i].from }
+  }
+
+  claim spans.sum(span => span.to - span.from) == range_list(0, limit).count(n => covers(spans, n))
+
+  if spans.last() is some(last) {
+    earlier = spans[..spans.size - 1]
+    counts_covered(earlier, last.from)
+    prove range_list(0, last.from).count(n => covers(spans, n))
+      == range_list(0, last.from).count(n => covers(earlier, n))
+    prove range_list(last.from, last.to).count(n => covers(spans, n)) == last.to - last.from
+    prove range_list(last.to, limit).count(n => covers(spans, n)) == 0
+  }
+}
 
 pub fn Ranges.lowest(self) -> Size? {
   claim if result is some(low) { @holds(low) }

@@ -1,0 +1,123 @@
+// Shortens a call tree for display. Runs of calls become one line, and the groups that there's no
+// room for leave their sizes behind.
+import ./calls { CallTree, Stack }
+import ./ranges { Ranges }
+
+// `frames` are the calls that lead to a part from the fork above it.
+pub type Outline =
+  | group(frames: Stack, Ranges)
+  | fork(frames: Stack, Ranges, parts: List<Outline>)
+  | hidden(sizes: List<Int>)
+
+// How many of the tree's groups have `size` processes.
+pub spec fn groups_in(tree: CallTree, size: Int) -> Int {
+  one_if_sized(tree.ending, size) + tree.calls.sum(call => groups_in(call.tree, size))
+}
+
+pub spec fn one_if_sized(processes: Ranges, size: Int) -> Int {
+  if processes.exact_count() == size { 1 } else { 0 }
+}
+
+// How many groups of `size` processes a reader can tell there are.
+pub spec fn Outline.accounts_for(self, size: Int) -> Int {
+  match self {
+    :group(_, processes) => one_if_sized(processes, size)
+    :fork(_, _, parts) => parts.sum(part => part.accounts_for(size))
+    :hidden(sizes) => sizes.count_of(size)
+  }
+}
+
+// Shows up to `max_groups` groups: first those with suspects in them, and then the largest.
+pub fn shorten(tree: CallTree, suspects: Ranges, max_groups: Size) -> Outline {
+  // Every group is either shown, or hidden with its size given.
+  claim every size: Int {
+    if size > 0 { result.accounts_for(size) == groups_in(tree, size) }
+  }
+
+  ranked = tree.groups().sorted_by(
+    group => (
+      group.processes.intersection(suspects).is_empty(),
+      -group.processes.count(),
+      group.stack,
+    )
+  )
+
+  var shown = ranges.empty()
+  for group in ranked.first_items(max_groups) { shown = shown.union(group.processes) }
+  outline_of(tree, [], shown)
+}
+
+fn outline_of(tree: CallTree, take frames: Stack, shown: Ranges) -> Outline {
+  claim every size: Int {
+    if size > 0 { result.accounts_for(size) == groups_in(tree, size) }
+  }
+
+  if tree.calls.is_empty() { return :group(frames, tree.ending) }
+  if tree.ending.is_empty() and tree.calls is [only] {
+    return outline_of(only.tree, frames + [only.frame], shown)
+  }
+
+  var parts = List<Outline>(), hidden = List<Int>()
+  if not tree.ending.intersection(shown).is_empty() {
+    parts.push(:group([], tree.ending))
+  } else if not tree.ending.is_empty() {
+    hidden.push(tree.ending.count())
+  }
+
+  for at, call in tree.calls {
+    invariant every size: Int {
+      if size > 0 {
+        parts.sum(part => part.accounts_for(size)) + hidden.count_of(size)
+          == one_if_sized(tree.ending, size)
+            + tree.calls[..at].sum(done => groups_in(done.tree, size))
+      }
+    }
+
+    if call.tree.processes.intersection(shown).is_empty() {
+      hidden.append(group_sizes(call.tree))
+    } else {
+      parts.push(outline_of(call.tree, [call.frame], shown))
+    }
+  }
+
+  parts.sort_by(part => part.position())
+  if not hidden.is_empty() { parts.push(:hidden(hidden)) }
+  :fork(frames, tree.processes, parts)
+}
+
+fn group_sizes(tree: CallTree) -> List<Int> {
+  claim every size: Int {
+    if size > 0 { result.count_of(size) == groups_in(tree, size) }
+  }
+
+  var sizes = List<Int>()
+  if not tree.ending.is_empty() { sizes.push(tree.ending.count()) }
+  for at, call in tree.calls {
+    invariant every size: Int {
+      if size > 0 {
+        sizes.count_of(size)
+          == one_if_sized(tree.ending, size)
+            + tree.calls[..at].sum(done => groups_in(done.tree, size))
+      }
+    }
+
+    sizes.append(group_sizes(call.tree))
+  }
+
+  sizes
+}
+
+pub fn Outline.process_count(self) -> Int {
+  match self {
+    :group(_, processes) | :fork(_, processes, _) => processes.count()
+    :hidden(sizes) => sizes.sum()
+  }
+}
+
+// Larger parts come first. Ties go by name, so the order that messages arrived in doesn't show.
+fn Outline.position(self) -> (Int, Stack) {
+  match self {
+    :group(frames, _) | :fork(frames, _, _) => (-@process_count(), frames)
+    :hidden(_) => (0, [])
+  }
+}
