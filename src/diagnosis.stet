@@ -22,7 +22,11 @@ pub fn unusual_limit(process_count: Size) -> Int { process_count.isqrt() }
 pub fn diagnose(outcome: Outcome) -> Diagnosis {
   last = outcome.samples.last() else panic("a run has at least one sample")
   limit = unusual_limit(last.process_count)
-  groups = outcome.still.groups().sorted_by(group => (group.processes.count(), group.stack))
+  groups = outcome.still.groups().sorted_by(group => {
+    lowest = group.processes.lowest() else panic("a group is never empty")
+    (group.processes.count(), lowest)
+  })
+
   unusual = groups.filter(group => group.processes.count() <= limit)
   common = groups.filter(group => group.processes.count() > limit).reversed()
 

@@ -1,8 +1,9 @@
 // The shape of the tree of collectors, which every node knows from the start.
 import ./ranges { Span }
 
-pub type Positive = Size where it >= 1
-pub type Fanout = Size where it >= 2
+// Counts fit in 32 bits, as MPI's process numbers do.
+pub type Positive = Int where 1 <= it <= 2_147_483_647
+pub type Fanout = Int where 2 <= it <= 2_147_483_647
 
 // The operator is whoever runs the command, and asks the front end for each sample.
 pub type Node = operator | collector(Size) | process(Size)

@@ -1,0 +1,96 @@
+// Words what a run found.
+import ./calls { Group }
+import ./diagnosis { Diagnosis, Pick }
+import ./picture { Room }
+import ./ranges { Ranges }
+import ./sample { Sample }
+import ./simulation { Outcome, Plan }
+
+// Draws the last sample, or all of them, and follows that with the findings.
+pub fn write(plan: Plan, outcome: Outcome, room: Room, draws_every_sample: Bool) -> Text {
+  found = diagnosis.diagnose(outcome)
+  var sections: List<Text> = [overview(plan, outcome)]
+  for index, sample in outcome.samples {
+    if draws_every_sample or index == outcome.samples.size - 1 {
+      sections.push(sample_section(index + 1, sample, found.suspects(), room))
+    }
+  }
+
+  sections.push(movement(plan, outcome))
+  sections.push(unusual_section(plan, found, room))
+  if not found.common.is_empty() {
+    sections.push("Never moved, but too common to be unusual:\n{group_lines(found.common, room)}")
+  }
+
+  if not found.picks.is_empty() { sections.push(picks_section(found.picks)) }
+  sections.join("\n")
+}
+
+fn processes(count: Int) -> Text { count.with_noun("process", "processes") }
+
+fn overview(plan: Plan, outcome: Outcome) -> Text {
+  job = processes(plan.layout.process_count)
+  collectors = plan.layout.collector_count().with_noun("collector")
+  "Took {plan.sample_count.with_noun("sample")} of {job} through {collectors}, "
+    + "in {outcome.elapsed} of simulated time.\n"
+}
+
+fn sample_section(number: Int, sample: Sample, suspects: Ranges, room: Room) -> Text {
+  reported = sample.tree.processes.count().with_commas()
+  missing = "{sample.missing.count().with_commas()} missing"
+  label = if sample.missing.is_empty() { "" } else { "  [{sample.missing.label(room.ranges)}]" }
+  "Sample {number}: {reported} reported, {missing}{label}\n"
+    + picture.draw(sample.tree, suspects, room)
+}
+
+fn movement(plan: Plan, outcome: Outcome) -> Text {
+  moved = outcome.moved.count()
+  still = outcome.still.processes.count()
+  unknown = plan.layout.process_count - moved - still
+  rest = if unknown == 0 { "" } else { ", {unknown.with_commas()} not heard from twice" }
+  "Across the samples: {moved.with_commas()} moved, {still.with_commas()} never moved{rest}.\n"
+}
+
+fn unusual_section(plan: Plan, found: Diagnosis, room: Room) -> Text {
+  limit = diagnosis.unusual_limit(plan.layout.process_count)
+  heading = "Unusual groups that never moved (of up to {processes(limit)}):"
+  if found.unusual.is_empty() {
+    "{heading} none\n"
+  } else {
+    "{heading}\n{group_lines(found.unusual, room)}"
+  }
+}
+
+fn group_lines(groups: [Group], room: Room) -> Text {
+  shown = groups.first_items(room.groups)
+  var text = ""
+  for group in shown {
+    size = processes(group.processes.count())
+    text.add("  {size}  [{group.processes.label(room.ranges)}]  {picture.path(group.stack)}\n")
+  }
+
+  hidden = groups[shown.size..].map(group => group.processes.count())
+  if not hidden.is_empty() { text.add("  {picture.hidden_groups(hidden)}\n") }
+  text
+}
+
+fn picks_section(picks: [Pick]) -> Text {
+  var text = "Processes to debug:\n"
+  for pick in picks {
+    state = match pick.reason {
+      :stuck(group) => "stuck in {innermost(group)}"
+      :always_missing(_) => "missing from every sample"
+      :waiting(group) => "waiting in {innermost(group)}"
+      :moving(_) => "still moving"
+    }
+
+    count = pick.reason.processes().count()
+    company = if count == 1 { "" } else { " (one of {count.with_commas()})" }
+    text.add("  {pick.process}: {state}{company}\n")
+  }
+
+  text
+}
+
+// The last call alone is often a system call that many stacks share, so this gives two.
+fn innermost(group: Group) -> Text { picture.path(copy group.stack.last_items(2)) }
