@@ -29,10 +29,11 @@ fn listed_in(section: Str) -> List<Int> {
 
 test "each printed sample has every process once" with scenarios {
   kind = each(job.Kind.all)
-  count = each(1, 2, 50)
+  (count, trouble) = each((1, ""), (2, ""), (50, ""), (50, "--loss 60 --crashes 5 --silent 3"))
   with_tool(() => {
-    printed =
-      sections("--job {kind.name} -n {count} --fanout 3 --groups 50 --ranges 50 --every-sample")
+    printed = sections(
+      "--job {kind.name} -n {count} --fanout 3 --groups 50 --ranges 50 --every-sample {trouble}"
+    )
     samples = printed.filter(section => section.starts_with("Sample "))
     expect samples.size == 5
     for sample in samples {
@@ -62,9 +63,46 @@ test "nobody is called stuck in a healthy job, or after one sample" with scenari
 }
 
 test "options that make no sense are refused" with scenarios {
-  arguments = each("-n 0", "--fanout 1", "--samples 0", "--groups 0", "--ranges 0", "--job lunch")
+  arguments = each(
+    "-n 0",
+    "--fanout 1",
+    "--samples 0",
+    "--groups 0",
+    "--ranges 0",
+    "--job lunch",
+    "--loss 101",
+    "--delay=-1s",
+    "--crash 0",
+    "--crash 273",
+    "--crashes 273",
+    "--crash 1 --crashes 272",
+    "--silent 4097",
+  )
   with_tool(() => {
     result = run_command(arguments)
     expect result.exit_code == 2 and result.stdout == "" and result.stderr.starts_with("stuck: ")
+  })
+}
+
+test "crashes and lost messages don't change the findings" with scenarios {
+  with_tool(() => {
+    calm = sections("-n 64 --fanout 4")
+    rough = sections("-n 64 --fanout 4 --loss 10 --crash 1 --crash 5 --crash 5")
+    expect rough[1..] == calm[1..]
+    expect rough[0].lines()[1].starts_with("The network lost ")
+    expect rough[0].lines()[2]
+      == "Adopted the children of 2 collectors that stopped answering  [1,5]"
+  })
+}
+
+test "a job that never answers is all missing" with scenarios {
+  trouble = each("--silent 20", "--loss 100", "--delay 9999999h --crashes 1")
+  with_tool(() => {
+    expect sections("-n 20 {trouble}")[1..] == [
+      "Sample 5: 0 reported, 20 missing  [0-19]",
+      "Across the samples: 0 moved, 0 never moved, 20 not heard from twice.",
+      "Unusual groups that never moved (of up to 4 processes): none",
+      "Processes to debug:\n  0: missing from every sample (one of 20)",
+    ]
   })
 }

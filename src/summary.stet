@@ -9,7 +9,7 @@ import ./simulation { Outcome, Plan }
 // Draws the last sample, or all of them, and follows that with the findings.
 pub fn write(plan: Plan, outcome: Outcome, room: Room, draws_every_sample: Bool) -> Text {
   found = diagnosis.diagnose(outcome)
-  var sections: List<Text> = [overview(plan, outcome)]
+  var sections: List<Text> = [overview(plan, outcome, room)]
   for index, sample in outcome.samples {
     if draws_every_sample or index == outcome.samples.size - 1 {
       sections.push(sample_section(index + 1, sample, found.suspects(), room))
@@ -28,11 +28,25 @@ pub fn write(plan: Plan, outcome: Outcome, room: Room, draws_every_sample: Bool)
 
 fn processes(count: Int) -> Text { count.with_noun("process", "processes") }
 
-fn overview(plan: Plan, outcome: Outcome) -> Text {
+fn overview(plan: Plan, outcome: Outcome, room: Room) -> Text {
   job = processes(plan.layout.process_count)
   collectors = plan.layout.collector_count().with_noun("collector")
-  "Took {plan.sample_count.with_noun("sample")} of {job} through {collectors}, "
+  var text = "Took {plan.sample_count.with_noun("sample")} of {job} through {collectors}, "
     + "in {outcome.elapsed} of simulated time.\n"
+
+  if outcome.dropped > 0 {
+    sent = outcome.sent.with_noun("message")
+    text.add("The network lost {outcome.dropped.with_commas()} of {sent}.\n")
+  }
+
+  if not outcome.lost.is_empty() {
+    lost = outcome.lost.count().with_noun("collector")
+    text.add(
+      "Adopted the children of {lost} that stopped answering  [{outcome.lost.label(room.ranges)}]\n"
+    )
+  }
+
+  text
 }
 
 fn sample_section(number: Int, sample: Sample, suspects: Ranges, room: Room) -> Text {

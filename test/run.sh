@@ -16,3 +16,6 @@ expect_line '  2879: stuck in pack_buffer > pthread_mutex_lock'
 
 "$PROGRAM" --processes 100000 --job storage > out
 expect_line 'Across the samples: 99,984 moved, 16 never moved.'
+
+"$PROGRAM" --crashes 100 --loss 10 --silent 3 > out
+expect_line 'Across the samples: 4,091 moved, 2 never moved, 3 not heard from twice.'

@@ -1,0 +1,21 @@
+test "the named collectors crash, and so do as many others as were asked for" (seed: Int) {
+  var rng = random.new(seed)
+  extra = each(0, 2, 4)
+  planned = crashes(
+    Plan { layout: Layout.new(8, 2), sample_count: 3 },
+    Set.of([Positive(2), 5]),
+    extra,
+    edit rng,
+  )
+  victims = Set.of(planned.map(crash => crash.collector))
+  expect planned.size == 2 + extra and victims.size == planned.size
+  expect victims.has(2) and victims.has(5)
+  expect planned.all(crash => crash.collector <= 6 and crash.sample <= 3 and crash.after < 60ms)
+}
+
+test "as many processes are silent as were asked for" (seed: Int) {
+  var rng = random.new(seed)
+  count = each(0, 3, 8)
+  silent = silent_processes(Layout.new(8, 2), count, edit rng)
+  expect silent.size == count and silent.all(process => process < 8)
+}
