@@ -102,7 +102,6 @@ pub fn CallTree.without(self, gone: Ranges) -> CallTree {
 
   var calls = List<Call>()
   for at, call in @calls {
-    invariant are_apart(calls)
     invariant every kept in calls {
       any k in 0..at { @calls[k].frame == kept.frame }
     }
@@ -135,7 +134,6 @@ fn join(a: CallTree, b: CallTree) -> CallTree {
 
   var calls = copy a.calls
   for at, call in b.calls {
-    invariant are_apart(calls)
     invariant every p: Int {
       reaches(calls, p) == (reaches(a.calls, p) or reaches(b.calls[..at], p))
     }
@@ -197,10 +195,6 @@ pub fn CallTree.groups(self) -> List<Group> {
   var groups = List<Group>()
   if not @ending.is_empty() { groups.push(Group { stack: [], processes: @ending }) }
   for at, call in @calls {
-    invariant every group in groups {
-      every p: Int { group.processes.holds(p) == @ends_at(group.stack, p) }
-    }
-
     invariant every p: Int {
       is_grouped(groups, p) == (@ending.holds(p) or reaches(@calls[..at], p))
     }

@@ -74,8 +74,6 @@ proof fn counts_covered(spans: [Span], limit: Int) {
   if spans.last() is some(last) {
     earlier = spans[..spans.size - 1]
     counts_covered(earlier, last.from)
-    prove range_list(0, last.from).count(n => covers(spans, n))
-      == range_list(0, last.from).count(n => covers(earlier, n))
     prove range_list(last.from, last.to).count(n => covers(spans, n)) == last.to - last.from
     prove range_list(last.to, limit).count(n => covers(spans, n)) == 0
   }
@@ -111,7 +109,6 @@ pub fn Ranges.union(self, other: Ranges) -> Ranges {
 
   var both = Ranges {}, i = 0, j = 0
   while i < @spans.size or j < other.spans.size {
-    invariant 0 <= i <= @spans.size and 0 <= j <= other.spans.size
     invariant every n: Int {
       both.holds(n) == (covers(@spans[..i], n) or covers(other.spans[..j], n))
     }
@@ -139,12 +136,10 @@ pub fn Ranges.minus(self, other: Ranges) -> Ranges {
   // Every number below `done` has been decided, and the spans before i and j end by then.
   var left = Ranges {}, i = 0, j = 0, done: Size = 0
   while i < @spans.size {
-    invariant 0 <= i <= @spans.size and 0 <= j <= other.spans.size
     invariant every n: Int {
       left.holds(n) == (n < done and @holds(n) and not other.holds(n))
     }
 
-    invariant every span in left.spans { span.from <= done }
     invariant every k in 0..i { @spans[k].to <= done }
     invariant every k in 0..j { other.spans[k].to <= done }
 
