@@ -14,3 +14,16 @@ SPEC.md is a short brief. These are the readings that the program takes, for the
 4. A process that was seen to move is never called stuck, and one that kept giving the same stack is never overlooked.
 5. A crashed collector costs me no process: its children are adopted, and are in the same sample.
 6. Every sample ends, whatever crashes and whatever the network loses.
+
+## Other rules
+- Rule 5 needs messages to get through. If eight asks in a row go unanswered, through loss or delay, the process is missing from that sample. It's asked again in the next.
+- A slow collector can't be told from a crashed one, so its children are adopted too. Adoption lasts for the rest of the run, and a crashed collector doesn't restart.
+- A crash comes at a moment that the seed chooses. One that comes after the collector's last report isn't noticed, or listed.
+- Processes are numbered from 0. Collectors are numbered from 1, level by level from the top.
+- A move counts if any collector saw it and got word to the top, even if that sample's stack was lost on the way.
+- A group's size is of those known never to have moved. So when most answers are lost, what's left of a large group can look unusual. The count of those "not heard from twice" shows when to doubt it.
+- A shortened tree keeps the groups that have stuck processes first, and then the largest.
+- At most five processes are picked: one from each unusual group, smallest first, then one that's missing from every sample, one from the largest common group, and one that moves. Each is the lowest-numbered of its kind that answered in the last sample, or else just the lowest.
+- Delays are whole milliseconds.
+- Counts on the command line go up to 2,147,483,647, as MPI's process numbers do, though memory runs out long before.
+- A bad option exits with 2, as does asking for more crashes than there are collectors. Finding stuck processes still exits with 0.
