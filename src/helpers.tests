@@ -68,7 +68,9 @@ pub fn stacks_of(tree: CallTree, process: Int) -> List<Text> {
 // What a reader can learn from a drawn tree.
 pub data Reading {
   shown: Map<Text, List<Int>> = Map(),  // the processes that are listed at each stack's end
-  hidden_sizes: List<Int> = [],
+  stuck: Map<Text, Int> = Map(),        // how many of those are marked as stuck
+  forks: Map<Text, List<Int>> = Map(),  // the processes on each line that others hang from
+  hidden: List<(Text, Int)> = [],       // each hidden group's fork, and its size
 }
 
 fn depth_of(line: Str) -> Int { line.char_list().find_where(c => c is '├' | '└') else 0 }
@@ -80,10 +82,11 @@ pub fn read_picture(picture: Str) -> Reading {
   for at, line in lines {
     (count, some(rest)) = line.trim_start().cut(' ') else panic("expected a count")
     body = rest.cut_text("─ ").1 else rest.trim_start()
+    above.retain(branch => branch.0 < depth_of(line))
     if body.starts_with("…") {
       sizes = read_sizes(body)
       expect sizes.sum() == number(count)
-      reading.hidden_sizes.append(sizes)
+      for size in sizes { reading.hidden.push((frames_of(above), size)) }
       continue
     }
 
@@ -91,16 +94,71 @@ pub fn read_picture(picture: Str) -> Reading {
     processes = expand(label.cut(']').0)
     expect processes.size == number(count)
 
-    above.retain(branch => branch.0 < depth_of(line))
     above.push((depth_of(line), if name.starts_with("(") { "" } else { name.replace(" > ", " ") }))
+    frames = frames_of(above)
     if at + 1 == lines.size or depth_of(lines[at + 1]) <= depth_of(line) {
-      frames = above.map(branch => branch.1).filter(each => not each.is_empty()).join(" ")
       expect not reading.shown.has(frames)
       reading.shown[frames] = processes
+      reading.stuck[frames] = match label.cut_text("  ← ").1 {
+        none => 0
+        some(mark) => if mark == "stuck" {
+          processes.size
+        } else {
+          number(mark.trim_suffix(" stuck"))
+        }
+      }
+    } else {
+      expect not reading.forks.has(frames)
+      reading.forks[frames] = processes
     }
   }
 
   reading
+}
+
+fn frames_of(branches: [(Int, Text)]) -> Text {
+  branches.map(branch => branch.1).filter(each => not each.is_empty()).join(" ")
+}
+
+// The numbers below `count` that pass the test.
+pub fn numbers_where(count: Size, is_wanted: fn(Int) -> Bool) -> List<Int> {
+  List.filled_by(count, n => Int(n)).filter(n => is_wanted(n))
+}
+
+fn passes_through(place: Place, frames: Str) -> Bool {
+  calls = stack(frames)
+  stack(place.frames).first_items(calls.size) == calls
+}
+
+// Checks a drawn tree against where its processes really are. The groups that it shows have to be
+// those with suspects in them, and then the largest, for as long as there's room.
+pub fn check_picture(picture: Str, places: [Place?], suspects: [Int], max_groups: Int) {
+  reading = read_picture(picture)
+  for frames, processes in reading.forks {
+    expect processes
+      == numbers_where(places.size, p => places[p] is some(place) and passes_through(place, frames))
+  }
+
+  var shown = List<(Bool, Int)>(), left_out = List<(Bool, Int)>(), hidden = List<(Text, Int)>()
+  for place in Place.all {
+    there = numbers_where(places.size, p => places[p] == place)
+    if there.is_empty() { continue }
+    stuck = there.count(p => suspects.has(p))
+    if reading.shown.get(place.frames) is some(listed) {
+      expect listed == there and reading.stuck[place.frames] == stuck
+      shown.push((stuck > 0, there.size))
+    } else {
+      forks = reading.forks.keys().filter(frames => passes_through(place, frames))
+      nearest = forks.max_by(frames => frames.size) else panic("a group is left out with no trace")
+      hidden.push((nearest, there.size))
+      left_out.push((stuck > 0, there.size))
+    }
+  }
+
+  expect reading.hidden.sorted() == hidden.sorted()
+  expect reading.shown.size == shown.size
+  expect shown.size == min(max_groups, shown.size + hidden.size)
+  expect shown.all(kept => left_out.all(other => kept >= other))
 }
 
 fn read_sizes(line: Str) -> List<Int> {

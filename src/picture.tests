@@ -1,29 +1,15 @@
-import ./helpers { Place, read_picture, set_of, tree_of }
+import ./helpers { Place, check_picture, set_of, tree_of }
 
 type Few = Int where 1 <= it <= 8
 
-test "a drawn group lists just its processes, and every other group's size is given" (
+test "a drawn branch lists just its processes, and every other group's size is given" (
   places: List<Place?>,
   groups: Few,
-  suspect: Few,
+  suspected: List<Few>,
 ) {
-  room = Room { groups, ranges: places.size + 1 }
-  reading = read_picture(draw(tree_of(places), set_of([suspect]), room))
-
-  var shown = Map<Text, List<Int>>(), hidden_sizes = List<Int>()
-  for place in Place.all {
-    there = List.filled_by(places.size, p => Int(p)).filter(p => places[p] == place)
-    if there.is_empty() { continue }
-    if reading.shown.has(place.frames) or there.has(suspect) {
-      shown[place.frames] = there
-    } else {
-      hidden_sizes.push(there.size)
-    }
-  }
-
-  expect reading.shown == shown
-  expect reading.hidden_sizes.sorted() == hidden_sizes.sorted()
-  expect shown.size == min(groups, shown.size + hidden_sizes.size)
+  suspects = suspected.map(process => Int(process))
+  picture = draw(tree_of(places), set_of(suspects), Room { groups, ranges: places.size + 1 })
+  check_picture(picture, places, suspects, groups)
 }
 
 test "a picture with every kind of line" {

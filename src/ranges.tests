@@ -1,18 +1,13 @@
-import ./helpers { expand, members, set_of }
+import ./helpers { expand, members, numbers_where, set_of }
 
 type Small = Int where 0 <= it < 24
-
-fn small_numbers_where(is_wanted: fn(Int) -> Bool) -> List<Int> {
-  List.filled_by(24, n => Int(n)).filter(n => is_wanted(n))
-}
 
 test "sets agree with plain lists" (some_numbers: List<Small>, others: List<Small>) {
   a = some_numbers.map(n => Int(n))
   b = others.map(n => Int(n))
-  expect members(set_of(a).union(set_of(b))) == small_numbers_where(n => a.has(n) or b.has(n))
-  expect members(set_of(a).minus(set_of(b))) == small_numbers_where(n => a.has(n) and not b.has(n))
-  expect members(set_of(a).intersection(set_of(b)))
-    == small_numbers_where(n => a.has(n) and b.has(n))
+  expect members(set_of(a).union(set_of(b))) == numbers_where(24, n => a.has(n) or b.has(n))
+  expect members(set_of(a).minus(set_of(b))) == numbers_where(24, n => a.has(n) and not b.has(n))
+  expect members(set_of(a).intersection(set_of(b))) == numbers_where(24, n => a.has(n) and b.has(n))
   expect set_of(a).count() == Set.of(a).size
   expect set_of(a).lowest() == a.min()
 }
@@ -23,7 +18,7 @@ test "neighbors join into one range, in whatever order they come" {
 
 test "a label expands to the set's numbers" (numbers: List<Small>) {
   set = set_of(numbers.map(n => Int(n)))
-  expect expand(set.label(24)) == small_numbers_where(n => numbers.any(each => each == n))
+  expect expand(set.label(24)) == numbers_where(24, n => numbers.any(each => each == n))
 }
 
 test "a shortened label counts the numbers that it leaves out" {
