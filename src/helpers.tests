@@ -161,7 +161,8 @@ pub fn check_picture(picture: Str, places: [Place?], suspects: [Int], max_groups
   expect shown.all(kept => left_out.all(other => kept >= other))
 }
 
-fn read_sizes(line: Str) -> List<Int> {
+// Reads a line such as "… hidden: 1 group of 90, 3 groups of 16".
+pub fn read_sizes(line: Str) -> List<Int> {
   var sizes = List<Int>()
   listed = line.cut_text("hidden: ").1 else panic("expected sizes")
   for run in listed.split_text(", ") {
@@ -170,4 +171,30 @@ fn read_sizes(line: Str) -> List<Int> {
   }
 
   sizes
+}
+
+// Where a process is in each of three samples, or none if it doesn't answer.
+pub type Life = [Place?; 3]
+
+// Random places are seldom the same three times, so a generated job asks for stuck crowds by name.
+pub type Habit = stays(Place) | stays_but_misses(Place, SampleIndex) | follows(Life) | is_silent
+pub type SampleIndex = Int where 0 <= it < 3
+pub type CrowdSize = Int where 1 <= it <= 7
+pub data Crowd { habit: Habit, size: CrowdSize }
+pub type Crowds = List<Crowd> where 1 <= it.size <= 8
+
+pub fn lives_of(crowds: [Crowd]) -> List<Life> {
+  var lives = List<Life>()
+  for crowd in crowds {
+    var life: Life = match crowd.habit {
+      :stays(place) | :stays_but_misses(place, _) => [place, place, place]
+      :follows(places) => places
+      :is_silent => [none, none, none]
+    }
+
+    if crowd.habit is :stays_but_misses(_, index) { life[index] = none }
+    lives.grow_by(crowd.size, life)
+  }
+
+  lives
 }

@@ -1,0 +1,170 @@
+// These tests compare the printed text with what a plain model says of the job itself.
+import random
+import ./helpers {
+  Crowd, Crowds, Life, Place, check_picture, expand, lives_of, numbers_where, stack,
+}
+import ./layout { Layout }
+
+type Few = Int where 1 <= it <= 4
+
+// Returns the paragraphs that are printed for a job, after the overview. No label is cut short.
+fn printed(lives: [Life], max_groups: Few, draws_every_sample: Bool) -> List<Text> {
+  plan = Plan { layout: Layout.new(lives.size, 4), sample_count: 3 }
+  outcome = simulation.run(plan, random.new(1), (process, sample) => {
+    stack((try lives[process][sample - 1]).frames)
+  })
+
+  text = write(plan, outcome, Room { groups: max_groups, ranges: lives.size }, draws_every_sample)
+  text.split_text("\n\n").map(section => Text(section.trim_end())).split_off(1)
+}
+
+data StillGroup { place: Place, members: List<Int> }
+
+fn answers_of(life: Life) -> List<Place> { life.filter_map(place => place) }
+
+fn movers(lives: [Life]) -> List<Int> {
+  numbers_where(lives.size, p => Set.of(answers_of(lives[p])).size > 1)
+}
+
+// The groups that never moved, smallest first.
+fn still_groups(lives: [Life]) -> List<StillGroup> {
+  var groups = Place.all.map(place => StillGroup {
+    place,
+    members: numbers_where(lives.size, p => {
+      answers = answers_of(lives[p])
+      answers.size >= 2 and answers.all(answer => answer == place)
+    }),
+  })
+
+  groups.retain(group => not group.members.is_empty())
+  groups.sorted_by(group => (group.members.size, group.members[0]))
+}
+
+fn unusual_groups(lives: [Life]) -> List<StillGroup> {
+  still_groups(lives).filter(group => group.members.size * group.members.size <= lives.size)
+}
+
+fn common_groups(lives: [Life]) -> List<StillGroup> {
+  still_groups(lives)[unusual_groups(lives).size..].reversed()
+}
+
+fn check_sample(section: Str, lives: [Life], index: Int, max_groups: Int) {
+  (heading, drawing) = section.cut('\n')
+  (counts, label) = heading.cut_text("  [")
+  missing = numbers_where(lives.size, p => lives[p][index] is none)
+  expect counts
+    == "Sample {index + 1}: {lives.size - missing.size} reported, {missing.size} missing"
+  expect expand((label else "").trim_suffix("]")) == missing
+
+  suspects = unusual_groups(lives).flat_map(group => group.members)
+  check_picture(drawing else "", lives.map(life => life[index]), suspects, max_groups)
+}
+
+test "each heading is followed by that sample's own stacks" (crowds: Crowds, max_groups: Few) {
+  lives = lives_of(crowds)
+  every_sample = printed(lives, max_groups, true)
+  for index in 0..3 { check_sample(every_sample[index], lives, index, max_groups) }
+  expect printed(lives, max_groups, false) == every_sample[2..]
+}
+
+// Checks that the lines give the first groups in full, and the size of each of the others.
+fn check_list(lines: [Str], groups: [StillGroup], max_groups: Size) {
+  shown = groups.first_items(max_groups)
+  for at, group in shown {
+    (size, some(rest)) = lines[at].cut_text("  [") else panic("expected a label")
+    (label, some(frames)) = rest.cut(']') else panic("expected a stack")
+    expect size == "  {group.members.size.with_noun("process", "processes")}"
+    expect expand(label) == group.members
+    expect frames.trim() == group.place.frames.replace(" ", " > ")
+  }
+
+  hidden = lines[shown.size..].flat_map(line => helpers.read_sizes(line))
+  expect hidden.sorted() == groups[shown.size..].map(group => group.members.size).sorted()
+}
+
+// The line that picks one of the members, if there are any.
+fn pick_line(lives: [Life], members: [Int], state: Str) -> Text? {
+  process = try (members.first_where(p => lives[p][2] is not none) else members.first())
+  company = if members.size == 1 { "" } else { " (one of {members.size})" }
+  "  {process}: {state}{company}"
+}
+
+fn last_calls(place: Place) -> Text { stack(place.frames).last_items(2).join(" > ") }
+
+fn pick_lines(lives: [Life]) -> List<Text> {
+  var lines = unusual_groups(lives)
+    .map(group => pick_line(lives, group.members, "stuck in {last_calls(group.place)}"))
+
+  silent = numbers_where(lives.size, p => answers_of(lives[p]).is_empty())
+  lines.push(pick_line(lives, silent, "missing from every sample"))
+  if common_groups(lives).first() is some(largest) {
+    lines.push(pick_line(lives, largest.members, "waiting in {last_calls(largest.place)}"))
+  }
+
+  lines.push(pick_line(lives, movers(lives), "still moving"))
+  copy lines.filter_map(line => line).first_items(5)
+}
+
+// Checks all that's printed after the samples.
+fn check_findings(lives: [Life], max_groups: Few) {
+  var sections = printed(lives, max_groups, false).split_off(1)
+  still = still_groups(lives).sum(group => group.members.size)
+  unknown = lives.count(life => answers_of(life).size < 2)
+  rest = if unknown == 0 { "" } else { ", {unknown} not heard from twice" }
+  expect sections.remove(0)
+    == "Across the samples: {movers(lives).size} moved, {still} never moved{rest}."
+
+  unusual = sections.remove(0)
+  limit = numbers_where(lives.size + 1, n => n * n <= lives.size).size - 1
+  heading = "Unusual groups that never moved (of up to {limit.with_noun("process", "processes")}):"
+  expect unusual.lines()[0]
+    == if unusual_groups(lives).is_empty() { "{heading} none" } else { heading }
+  check_list(unusual.lines()[1..], unusual_groups(lives), max_groups)
+
+  if not common_groups(lives).is_empty() {
+    common = sections.remove(0)
+    expect common.lines()[0] == "Never moved, but too common to be unusual:"
+    check_list(common.lines()[1..], common_groups(lives), max_groups)
+  }
+
+  picks = pick_lines(lives).join("\n").trim_end()
+  expect sections == if picks.is_empty() { [] } else { ["Processes to debug:\n{picks}"] }
+}
+
+test "the findings are those of a plain model" (crowds: Crowds, max_groups: Few) {
+  check_findings(lives_of(crowds), max_groups)
+}
+
+// 36 processes, so that a group of seven is common.
+const mixed_job: List<Crowd> = [
+  Crowd { habit: :stays(:exit), size: 7 },
+  Crowd { habit: :stays(:solve), size: 3 },
+  Crowd { habit: :stays_but_misses(:barrier, 2), size: 2 },
+  Crowd { habit: :stays(:barrier), size: 7 },
+  Crowd { habit: :stays(:helper), size: 7 },
+  Crowd { habit: :stays(:recursion), size: 1 },
+  Crowd { habit: :stays(:helper), size: 1 },
+  Crowd { habit: :stays(:main), size: 6 },
+  Crowd { habit: :is_silent, size: 1 },
+  Crowd { habit: :follows([:main, :solve, :main]), size: 1 },
+]
+
+test "findings with every kind of line" {
+  lives = lives_of(mixed_job)
+  check_findings(lives, each(1, 2, 3))
+  expect printed(lives, 1, false)[1..].flat_map(section => section.lines()) == [
+    "Across the samples: 1 moved, 34 never moved, 1 not heard from twice.",
+    "Unusual groups that never moved (of up to 6 processes):",
+    "  1 process  [26]  main > solve > solve",
+    "  … hidden: 1 group of 6, 1 group of 3",
+    "Never moved, but too common to be unusual:",
+    "  9 processes  [10-18]  main > solve > barrier",
+    "  … hidden: 1 group of 8, 1 group of 7",
+    "Processes to debug:",
+    "  26: stuck in solve > solve",
+    "  7: stuck in main > solve (one of 3)",
+    "  28: stuck in main (one of 6)",
+    "  34: missing from every sample",
+    "  12: waiting in solve > barrier (one of 9)",
+  ]
+}
