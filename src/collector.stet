@@ -72,7 +72,12 @@ pub fn Collector.on_message(edit self, from: Node, take message: Message) -> Lis
     :stack(sample, stack) => if @awaits(from, sample) and from is :process(process) {
       return @accept(from, Report { tree: calls.of_stack(process, stack) })
     }
-    :report(sample, report) => if @awaits(from, sample) { return @accept(from, report) }
+    :report(sample, report) => {
+      if @awaits(from, sample) { return @accept(from, report) }
+
+      // Its stacks are of no use now, but a move counts whenever it's heard of.
+      @history.note_moves(report.moved)
+    }
   }
 
   []
@@ -97,7 +102,7 @@ pub fn Collector.on_timer(edit self, sample: Size, layout: Layout) -> List<Actio
   if @waiting.is_empty() { @finish() } else { @ask_children() }
 }
 
-// The silent collector may only be slow. That's safe, since nothing more from it is accepted, and
+// The silent collector may only be slow. That's safe, since no more of its stacks are accepted, and
 // its children answer anyone who asks. If some of them have crashed too, they're adopted in turn.
 fn Collector.adopt_children_of(edit self, silent: Size, layout: Layout) {
   @lost = @lost.union(ranges.single(silent))
@@ -120,6 +125,7 @@ fn Collector.answer_ask(edit self, asker: Node, sample: Size) -> List<Action> {
     @sample = sample
     @waiting = Map.of(@children, child => (child, 0))
     @askers = []
+    for answer in @answers { @history.note_moves(answer.moved) }
     @answers = []
     @report = Report {}
     actions = @ask_children()

@@ -1,4 +1,4 @@
-import ./helpers { members, stack, stacks_of, tree_of }
+import ./helpers { members, set_of, stack, stacks_of, tree_of }
 
 const parent = Node.collector(0)
 
@@ -119,4 +119,44 @@ test "a collector reports to both its parent and its adopter" {
   report = Message.report(1, Report { tree: tree_of([:main, :main]) })
   expect collector.on_message(:process(1), :stack(1, stack("main")))
     == [:send(parent, report), :send(:collector(9), report)]
+}
+
+// A collector above 1 and 2, which has heard process 0 at main in the first sample.
+fn upper_collector() -> Collector {
+  var collector = Collector.new(eight_processes.children(0))
+  _ = collector.on_message(:operator, :ask(1))
+  _ = collector.on_message(:collector(1), :report(1, Report { tree: tree_of([:main]) }))
+  _ = collector.on_message(:collector(2), :report(1, Report {}))
+  _ = collector.on_message(:operator, :ask(2))
+  collector
+}
+
+// Process 0 is at main again in this sample, and yet has to be reported as having moved.
+fn expect_move_reported(edit collector: Collector, sample: Size) {
+  _ = collector.on_message(:collector(1), :report(sample, Report { tree: tree_of([:main]) }))
+  report = report_in(collector.on_message(:collector(2), :report(sample, Report {})))
+  expect report.tree == tree_of([:main]) and members(report.moved) == [0]
+  expect collector.history.still().processes.is_empty()
+}
+
+test "a move that only a lower collector saw is passed on" {
+  var collector = upper_collector()
+  from_below = Report { tree: tree_of([:main]), moved: set_of([0]) }
+  _ = collector.on_message(:collector(1), :report(2, from_below))
+  expect_move_reported(edit collector, 2)
+}
+
+test "a move counts even if the report of it is too late, or is from a collector that was given up on" {
+  var collector = upper_collector()
+  (sender, sample) = each((1, 1), (3, 2))
+  unwanted = Report { tree: tree_of([:exit]), moved: set_of([0]) }
+  expect collector.on_message(:collector(sender), :report(sample, unwanted)).is_empty()
+  expect_move_reported(edit collector, 2)
+}
+
+test "a move counts even if the sample that it came in is never finished" {
+  var collector = upper_collector()
+  _ = collector.on_message(:collector(1), :report(2, Report { moved: set_of([0]) }))
+  _ = collector.on_message(:operator, :ask(3))
+  expect_move_reported(edit collector, 3)
 }

@@ -106,3 +106,13 @@ test "a job that never answers is all missing" with scenarios {
     ]
   })
 }
+
+// One moving process is heard only in samples 1 and 6, at the same place. Word of its move gets
+// to the top in a report that's too late for its sample.
+test "a process isn't called stuck once a late report has said that it moved" with scenarios {
+  with_tool(() => {
+    unusual = sections("-n 16 --fanout 2 --samples 6 --delay 400ms --seed 92")[3]
+    expect unusual.lines().size == 3
+    expect unusual.lines()[1..].all(line => line.contains("exchange_halo"))
+  })
+}

@@ -66,6 +66,17 @@ pub fn History.record(edit self, sample: CallTree, moved_below: Ranges) {
   @samples = proof_only(@samples + [sample])
 }
 
+// Adds moves that were seen further down, and that came with no sample to record.
+pub fn History.note_moves(edit self, moved_below: Ranges) {
+  claim every p: Int {
+    @moved.holds(p) == ((old @moved).holds(p) or moved_below.holds(p))
+  }
+
+  claim identical(@samples, old @samples) and identical(@latest, old @latest)
+
+  @moved = @moved.union(moved_below)
+}
+
 // The stacks of the processes that answered at least twice, and never moved.
 pub fn History.still(self) -> CallTree {
   claim every p: Int {
