@@ -228,7 +228,7 @@ pub fn CallTree.agreeing(self, other: CallTree) -> Ranges {
   }
 
   claim every p: Int {
-    if result.holds(p) { @processes.holds(p) }
+    result.holds(p) == (@processes.holds(p) and other.ends_at(@stack_of(p), p))
   }
 
   var same = @ending.intersection(other.ending)
@@ -241,8 +241,16 @@ pub fn CallTree.agreeing(self, other: CallTree) -> Ranges {
       if @ending.holds(p) { same.holds(p) == other.ending.holds(p) }
     }
 
+    invariant every p: Int {
+      if reaches(@calls[..at], p) { same.holds(p) == other.ends_at(@stack_of(p), p) }
+    }
+
     invariant every stack: [Text], p: Int {
       if leads_to(@calls[..at], stack, p) { same.holds(p) == other.ends_at(stack, p) }
+    }
+
+    prove every p: Int {
+      if call.tree.processes.holds(p) { @stack_of(p) == [call.frame] + call.tree.stack_of(p) }
     }
 
     if other.calls.first_where(each => each.frame == call.frame) is some(twin) {

@@ -55,6 +55,37 @@ pub spec fn Collector.vouches_for(self, actions: [Action]) -> Bool {
   }
 }
 
+// Whether the collector has some stack of process `p`, in its report or waiting to be merged.
+pub spec fn Collector.has_heard(self, p: Int) -> Bool {
+  if @waiting.is_empty() { return @report.tree.processes.holds(p) }
+  any answer in @answers { answer.tree.processes.holds(p) }
+}
+
+// Whether the collector has word that process `p` moved, in its history or waiting to be merged.
+pub spec fn Collector.knows_moved(self, p: Int) -> Bool {
+  @history.moved.holds(p) or any answer in @answers { answer.moved.holds(p) }
+}
+
+pub spec fn tells_of_move(message: Message, p: Int) -> Bool {
+  message is :report(_, report) and report.moved.holds(p)
+}
+
+pub spec fn Collector.has_finished_since(self, before: Collector) -> Bool {
+  @sample == before.sample and @waiting.is_empty() and not before.waiting.is_empty()
+}
+
+// A sample goes into the history once, when it's finished, and its report has every known move.
+pub spec fn Collector.keeps_history_since(self, before: Collector) -> Bool {
+  if not @has_finished_since(before) { return identical(@history.samples, before.history.samples) }
+  @history.samples == before.history.samples + [@report.tree]
+    and every p: Int { @report.moved.holds(p) == @knows_moved(p) }
+}
+
+// Whether the collector has just finished a sample in which `p` left the stack that it last had.
+pub spec fn Collector.saw_move_since(self, before: Collector, p: Int) -> Bool {
+  @has_finished_since(before) and motion.differs(before.history.latest, @report.tree, p)
+}
+
 pub fn Collector.on_message(edit self, from: Node, take message: Message) -> List<Action> {
   // A stack is never made up, given to the wrong process or carried into another sample.
   claim every stack: [Text], p: Int {
@@ -65,6 +96,27 @@ pub fn Collector.on_message(edit self, from: Node, take message: Message) -> Lis
   }
 
   claim @vouches_for(result)
+
+  // No answer that the collector was waiting for is left out of its sample.
+  claim every p: Int {
+    if @sample == old @sample and (old self).has_heard(p) { @has_heard(p) }
+  }
+
+  claim every stack: [Text], p: Int {
+    if (old @waiting).has(from) and tells(from, old message, old @sample, stack, p) {
+      @has_heard(p)
+    }
+  }
+
+  // Word of a move is kept, whoever it's from and however late it is, and is never made up.
+  claim every p: Int {
+    @knows_moved(p)
+      == ((old self).knows_moved(p)
+        or tells_of_move(old message, p)
+        or @saw_move_since(old self, p))
+  }
+
+  claim @keeps_history_since(old self)
 
   match take message {
     :ask(sample) => return @answer_ask(from, sample)
@@ -90,10 +142,18 @@ pub fn Collector.on_timer(edit self, sample: Size, layout: Layout) -> List<Actio
   }
 
   claim @vouches_for(result)
+  claim every p: Int { @has_heard(p) == (old self).has_heard(p) }
+  claim every p: Int {
+    @knows_moved(p) == ((old self).knows_moved(p) or @saw_move_since(old self, p))
+  }
+
+  claim @keeps_history_since(old self)
 
   if sample != @sample or @waiting.is_empty() { return [] }
 
   for child in @waiting.keys() {
+    invariant identical(@history, old @history) and identical(@answers, old @answers)
+
     if @waiting[child] < patience { continue }
     _ = @waiting.swap_remove(child)
     if child is :collector(number) { @adopt_children_of(number, layout) }
@@ -137,6 +197,9 @@ fn Collector.answer_ask(edit self, asker: Node, sample: Size) -> List<Action> {
 }
 
 fn Collector.ask_children(edit self) -> List<Action> {
+  claim identical(self, Collector { ..old self, waiting: @waiting })
+  claim @waiting.is_empty() == (old @waiting).is_empty()
+
   var actions: List<Action> = [:set_timer(@sample)]
   for child in @waiting.keys() {
     @waiting.increment(child)

@@ -21,6 +21,15 @@ pub spec fn answers(samples: [CallTree], p: Int) -> Int {
   samples.count(sample => sample.processes.holds(p))
 }
 
+// Whether process `p` is in both trees, with different stacks.
+pub spec fn differs(before: CallTree, after: CallTree, p: Int) -> Bool {
+  opaque
+
+  before.processes.holds(p)
+    and after.processes.holds(p)
+    and not after.ends_at(before.stack_of(p), p)
+}
+
 pub fn History.new() -> History {
   claim result.samples.size == 0
   claim every p: Int { not result.moved.holds(p) }
@@ -35,6 +44,11 @@ pub fn History.record(edit self, sample: CallTree, moved_below: Ranges) {
 
   // A process is marked for giving a stack other than its last, here or further down, and only
   // then.
+  claim every p: Int {
+    @moved.holds(p)
+      == ((old @moved).holds(p) or moved_below.holds(p) or differs(old @latest, sample, p))
+  }
+
   claim every p: Int {
     if (old @moved).holds(p) or moved_below.holds(p) {
       @moved.holds(p)
