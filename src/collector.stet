@@ -86,6 +86,39 @@ pub spec fn Collector.saw_move_since(self, before: Collector, p: Int) -> Bool {
   @has_finished_since(before) and motion.differs(before.history.latest, @report.tree, p)
 }
 
+pub spec fn asks(actions: [Action], child: Node, sample: Int) -> Bool {
+  any action in actions {
+    action is :send(to, :ask(about)) and to == child and about == sample
+  }
+}
+
+pub spec fn sets_timer(actions: [Action], sample: Int) -> Bool {
+  any action in actions { action is :set_timer(about) and about == sample }
+}
+
+pub spec fn reports_to(actions: [Action], asker: Node) -> Bool {
+  any action in actions { action is :send(to, :report(_, _)) and to == asker }
+}
+
+// Whether the actions ask every child that's yet to answer, and see that the collector wakes again.
+pub spec fn Collector.chases(self, actions: [Action]) -> Bool {
+  sets_timer(actions, @sample) and every child, _ in @waiting { asks(actions, child, @sample) }
+}
+
+// Whether the actions send the report to everyone who has asked for it.
+pub spec fn Collector.delivers(self, actions: [Action]) -> Bool {
+  every asker in @askers { reports_to(actions, asker) }
+}
+
+pub spec fn Collector.has_silent_collector(self) -> Bool {
+  any child, ignored in @waiting { child is :collector(_) and ignored >= patience }
+}
+
+pub spec fn is_answer(message: Message, sample: Int) -> Bool {
+  (message is :stack(about, _) and about == sample)
+    or (message is :report(about, _) and about == sample)
+}
+
 pub fn Collector.on_message(edit self, from: Node, take message: Message) -> List<Action> {
   // A stack is never made up, given to the wrong process or carried into another sample.
   claim every stack: [Text], p: Int {
@@ -118,6 +151,30 @@ pub fn Collector.on_message(edit self, from: Node, take message: Message) -> Lis
 
   claim @keeps_history_since(old self)
 
+  // A new sample is asked of every child, and a child is waited for until it answers.
+  claim identical(@children, old @children)
+  claim @sample == if old message is :ask(asked) { max(asked, old @sample) } else { old @sample }
+  claim if @sample > old @sample {
+    @chases(result) and every child in @children { @waiting.get(child) == 1 }
+  }
+
+  claim every child, _ in old @waiting {
+    @waiting.has(child)
+      or @sample > old @sample
+      or (child == from and is_answer(old message, @sample))
+  }
+
+  // Whoever asks gets the report: at once if it's ready, or else as soon as it is.
+  claim if old message is :ask(asked) and asked == @sample {
+    @askers.has(from) and reports_to(result, from) == @waiting.is_empty()
+  }
+
+  claim if @sample == old @sample {
+    every asker in old @askers { @askers.has(asker) }
+  }
+
+  claim if @has_finished_since(old self) { @delivers(result) }
+
   match take message {
     :ask(sample) => return @answer_ask(from, sample)
     :working(sample) => if @awaits(from, sample) { @waiting[from] = 0 }
@@ -149,10 +206,69 @@ pub fn Collector.on_timer(edit self, sample: Size, layout: Layout) -> List<Actio
 
   claim @keeps_history_since(old self)
 
+  // While a sample is unfinished, each tick either finishes it or asks again and sets the timer.
+  claim if sample == @sample and not (old @waiting).is_empty() {
+    if @waiting.is_empty() { @delivers(result) } else { @chases(result) }
+  }
+
+  claim identical(@askers, old @askers)
+
+  // A child is only given up on once it has ignored `patience` asks.
+  claim every child, ignored in old @waiting {
+    if ignored < patience { @waiting.has(child) }
+  }
+
+  // Each tick counts against every child. Only an adoption can start a count again.
+  claim if sample == @sample and not (old self).has_silent_collector() {
+    every child, ignored in old @waiting {
+      if ignored < patience { @waiting.get(child) == ignored + 1 } else { not @waiting.has(child) }
+    }
+  }
+
+  // Giving up on a collector adopts all its children, for this sample and those that follow.
+  claim every child, _ in old @waiting {
+    if not @waiting.has(child) and child is :collector(number) {
+      every orphan in layout.children(number) { @waiting.has(orphan) and @children.has(orphan) }
+    }
+  }
+
+  claim every child in old @children {
+    @children.has(child)
+      or (child is :collector(_) and (old @waiting).has(child) and not @waiting.has(child))
+  }
+
   if sample != @sample or @waiting.is_empty() { return [] }
 
-  for child in @waiting.keys() {
+  awaited = @waiting.keys()
+  for at, child in awaited {
     invariant identical(@history, old @history) and identical(@answers, old @answers)
+    invariant every each in awaited[at..] { @waiting.has(each) }
+    invariant every each, ignored in old @waiting {
+      if ignored < patience { @waiting.get(each) is some(now) and now < patience }
+    }
+
+    invariant if not (old self).has_silent_collector() {
+      every each, ignored in old @waiting {
+        if ignored >= patience and awaited[..at].has(each) {
+          not @waiting.has(each)
+        } else {
+          @waiting.get(each) == ignored
+        }
+      }
+    }
+
+    invariant every each, _ in old @waiting {
+      if not @waiting.has(each) and each is :collector(number) {
+        every orphan in layout.children(number) {
+          @waiting.get(orphan) == 0 and @children.has(orphan)
+        }
+      }
+    }
+
+    invariant every each in old @children {
+      @children.has(each)
+        or (each is :collector(_) and (old @waiting).has(each) and not @waiting.has(each))
+    }
 
     if @waiting[child] < patience { continue }
     _ = @waiting.swap_remove(child)
@@ -165,9 +281,30 @@ pub fn Collector.on_timer(edit self, sample: Size, layout: Layout) -> List<Actio
 // The silent collector may only be slow. That's safe, since no more of its stacks are accepted, and
 // its children answer anyone who asks. If some of them have crashed too, they're adopted in turn.
 fn Collector.adopt_children_of(edit self, silent: Size, layout: Layout) {
+  claim identical(self, Collector {
+    ..old self,
+    lost: @lost,
+    children: @children,
+    waiting: @waiting,
+  })
+
+  claim every node: Node {
+    if layout.children(silent).has(node) {
+      @children.has(node) and @waiting.get(node) == 0
+    } else {
+      @children.has(node) == ((old @children).has(node) and node != :collector(silent))
+        and @waiting.get(node) == (old @waiting).get(node)
+    }
+  }
+
   @lost = @lost.union(ranges.single(silent))
   @children.retain(child => child != :collector(silent))
-  for orphan in layout.children(silent) {
+  orphans = layout.children(silent)
+  for at, orphan in orphans {
+    invariant every node: Node {
+      @waiting.get(node) == if orphans[..at].has(node) { some(0) } else { (old @waiting).get(node) }
+    }
+
     @children.push(orphan)
     @waiting[orphan] = 0
   }
@@ -199,9 +336,26 @@ fn Collector.answer_ask(edit self, asker: Node, sample: Size) -> List<Action> {
 fn Collector.ask_children(edit self) -> List<Action> {
   claim identical(self, Collector { ..old self, waiting: @waiting })
   claim @waiting.is_empty() == (old @waiting).is_empty()
+  claim every child: Node { @waiting.has(child) == (old @waiting).has(child) }
+  claim every child, ignored in old @waiting {
+    if ignored < patience { @waiting.get(child) == ignored + 1 }
+  }
+
+  claim @chases(result)
+  claim every action in result { action is :set_timer(_) | :send(_, :ask(_)) }
 
   var actions: List<Action> = [:set_timer(@sample)]
-  for child in @waiting.keys() {
+  awaited = @waiting.keys()
+  for at, child in awaited {
+    invariant every each, ignored in old @waiting {
+      if ignored < patience {
+        @waiting.get(each) == if awaited[..at].has(each) { ignored + 1 } else { ignored }
+      }
+    }
+
+    invariant every each: Node { @waiting.has(each) == (old @waiting).has(each) }
+    invariant every each in awaited[..at] { asks(actions, each, @sample) }
+
     @waiting.increment(child)
     actions.push(:send(child, :ask(@sample)))
   }

@@ -160,3 +160,39 @@ test "a move counts even if the sample that it came in is never finished" {
   _ = collector.on_message(:operator, :ask(3))
   expect_move_reported(edit collector, 3)
 }
+
+// Runs the timer until the collector reports, and counts the asks that each node got on the way.
+fn asks_until_report(
+  edit collector: Collector,
+  take actions: List<Action>,
+  noise: [(Node, Message)],
+) -> Map<Node, Int> {
+  var counts = Map<Node, Int>()
+  for _ in 0..100 {
+    for action in actions {
+      if action is :send(_, :report(_, _)) { return counts }
+      if action is :send(node, :ask(_)) { counts.increment(node) }
+    }
+
+    for (from, message) in noise { _ = collector.on_message(from, message) }
+    actions = collector.on_timer(collector.sample, eight_processes)
+  }
+
+  panic("the sample never ended")
+}
+
+test "each silent node is asked eight times, whatever strangers and old messages say" {
+  var collector = Collector.new([:collector(3)])
+  started = collector.on_message(parent, :ask(2))
+  noise: List<(Node, Message)> = [(:collector(3), :working(1)), (:collector(4), :working(2))]
+  expect asks_until_report(edit collector, started, noise)
+    == Map.of_pairs([(Node.collector(3), 8), (:process(0), 8), (:process(1), 8)])
+}
+
+test "a report goes once to each of this sample's askers, and not to an earlier sample's" {
+  var collector = asked_collector()
+  for _ in 0..2 { _ = collector.on_message(:collector(9), :ask(2)) }
+  _ = collector.on_message(:process(0), :stack(2, stack("main")))
+  expect collector.on_message(:process(1), :stack(2, stack("main")))
+    == [:send(:collector(9), :report(2, Report { tree: tree_of([:main, :main]) }))]
+}
