@@ -69,6 +69,35 @@ pub spec fn CallTree.stack_of(self, p: Int) -> [Text] {
   [call.frame] + call.tree.stack_of(p)
 }
 
+// The branch that `stack` leads to.
+pub spec fn CallTree.branch_at(self, stack: [Text]) -> CallTree? {
+  if stack.size == 0 { return self }
+  call = try @calls.first_where(each => each.frame == stack[0])
+  call.tree.branch_at(stack[1..])
+}
+
+// The stacks in a branch are the whole tree's stacks that start with the way to it.
+pub proof fn branch_continues(tree: CallTree, stack: [Text], rest: [Text], p: Int) {
+  claim tree.ends_at(stack + rest, p)
+    == (tree.branch_at(stack) is some(branch) and branch.ends_at(rest, p))
+
+  if stack.size > 0 and tree.calls.first_where(each => each.frame == stack[0]) is some(call) {
+    prove (stack + rest)[1..] == stack[1..] + rest
+    branch_continues(call.tree, stack[1..], rest, p)
+  }
+}
+
+pub proof fn branch_of_branch(tree: CallTree, stack: [Text], rest: [Text]) {
+  claim if tree.branch_at(stack) is some(branch) {
+    identical(tree.branch_at(stack + rest), branch.branch_at(rest))
+  }
+
+  if stack.size > 0 and tree.calls.first_where(each => each.frame == stack[0]) is some(call) {
+    prove (stack + rest)[1..] == stack[1..] + rest
+    branch_of_branch(call.tree, stack[1..], rest)
+  }
+}
+
 pub fn empty() -> CallTree {
   claim every p: Int { not result.processes.holds(p) }
 

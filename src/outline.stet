@@ -27,12 +27,37 @@ pub spec fn Outline.accounts_for(self, size: Int) -> Int {
   }
 }
 
+// Whether each line lists just the processes that the tree has at the calls which lead to that
+// line. `tree` is the branch that this part hangs from.
+pub spec fn Outline.is_true_to(self, tree: CallTree) -> Bool {
+  match self {
+    :group(frames, processes) => every p: Int { processes.holds(p) == tree.ends_at(frames, p) }
+    :fork(frames, processes, parts) => tree.branch_at(frames) is some(branch)
+      and identical(processes, branch.processes)
+      and every part in parts { part.is_true_to(branch) }
+    :hidden(_) => true
+  }
+}
+
+// How many of the shown groups list process `p`.
+pub spec fn Outline.times_listed(self, p: Int) -> Int {
+  match self {
+    :group(_, processes) => if processes.holds(p) { 1 } else { 0 }
+    :fork(_, _, parts) => parts.sum(part => part.times_listed(p))
+    :hidden(_) => 0
+  }
+}
+
 // Shows up to `max_groups` groups: first those with suspects in them, and then the largest.
 pub fn shorten(tree: CallTree, suspects: Ranges, max_groups: Size) -> Outline {
   // Every group is either shown, or hidden with its size given.
   claim every size: Int {
     if size > 0 { result.accounts_for(size) == groups_in(tree, size) }
   }
+
+  // A group that's shown has its own stack and its own processes, and isn't shown twice.
+  claim result.is_true_to(tree)
+  claim every p: Int { result.times_listed(p) <= 1 }
 
   ranked = tree.groups().sorted_by(
     group => (
@@ -52,8 +77,35 @@ fn outline_of(tree: CallTree, take frames: Stack, shown: Ranges) -> Outline {
     if size > 0 { result.accounts_for(size) == groups_in(tree, size) }
   }
 
-  if tree.calls.is_empty() { return :group(frames, tree.ending) }
+  claim every above: CallTree {
+    if identical(above.branch_at(old frames), some(tree)) { result.is_true_to(above) }
+  }
+
+  claim every p: Int {
+    result.times_listed(p) <= if tree.processes.holds(p) { 1 } else { 0 }
+  }
+
+  if tree.calls.is_empty() {
+    prove every above: CallTree, p: Int {
+      if identical(above.branch_at(frames), some(tree)) {
+        above.ends_at(frames, p) == tree.ending.holds(p)
+      }
+    } by {
+      calls.branch_continues(above, frames, [], p)
+    }
+
+    return :group(frames, tree.ending)
+  }
+
   if tree.ending.is_empty() and tree.calls is [only] {
+    prove every above: CallTree {
+      if identical(above.branch_at(frames), some(tree)) {
+        identical(above.branch_at(frames + [only.frame]), some(only.tree))
+      }
+    } by {
+      calls.branch_of_branch(above, frames, [only.frame])
+    }
+
     return outline_of(only.tree, frames + [only.frame], shown)
   }
 
@@ -73,6 +125,13 @@ fn outline_of(tree: CallTree, take frames: Stack, shown: Ranges) -> Outline {
       }
     }
 
+    invariant every part in parts { part.is_true_to(tree) }
+    invariant every p: Int {
+      parts.sum(part => part.times_listed(p))
+        <= if tree.ending.holds(p) or calls.reaches(tree.calls[..at], p) { 1 } else { 0 }
+    }
+
+    prove identical(tree.branch_at([call.frame]), some(call.tree))
     if call.tree.processes.intersection(shown).is_empty() {
       hidden.append(group_sizes(call.tree))
     } else {
