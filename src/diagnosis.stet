@@ -1,6 +1,7 @@
 // Decides which of the groups that never moved are unusual, and which processes to debug.
-import ./calls { Group }
+import ./calls { CallTree, Group, is_grouped }
 import ./ranges { Ranges }
+import ./sample { Sample }
 import ./simulation { Outcome }
 
 const max_picks = 5
@@ -17,21 +18,117 @@ pub data Diagnosis {
 
 // The size of the largest group that's unusual. A share of the job would be either less than one
 // process of a small job, or a crowd in a large one.
-pub fn unusual_limit(process_count: Size) -> Int { process_count.isqrt() }
+pub fn unusual_limit(process_count: Size) -> Int {
+  claim result >= 0 and result * result <= process_count < (result + 1) * (result + 1)
+
+  process_count.isqrt()
+}
+
+pub spec fn size_of(group: Group) -> Int { group.processes.exact_count() }
+
+// Whether each group has just the processes that end at its stack in the tree.
+pub spec fn are_true_to(groups: [Group], tree: CallTree) -> Bool {
+  every group in groups {
+    every p: Int { group.processes.holds(p) == tree.ends_at(group.stack, p) }
+  }
+}
+
+pub spec fn is_smallest_first(groups: [Group]) -> Bool {
+  every i in 0..groups.size {
+    every j in 0..i { size_of(groups[j]) <= size_of(groups[i]) }
+  }
+}
+
+pub spec fn is_largest_first(groups: [Group]) -> Bool {
+  every i in 0..groups.size {
+    every j in 0..i { size_of(groups[j]) >= size_of(groups[i]) }
+  }
+}
+
+// Whether the reason that's given for a pick is true of its process.
+pub spec fn Pick.is_fair(self, unusual: [Group], common: [Group], outcome: Outcome) -> Bool {
+  match @reason {
+    :stuck(group) => group.processes.holds(@process)
+      and any each in unusual { identical(each, group) }
+    :waiting(group) =>
+      group.processes.holds(@process) and common.size > 0 and identical(common[0], group)
+    :always_missing(_) => every sample in outcome.samples { sample.missing.holds(@process) }
+    :moving(_) => outcome.moved.holds(@process)
+      and any sample in outcome.samples { not sample.missing.holds(@process) }
+  }
+}
 
 pub fn diagnose(outcome: Outcome) -> Diagnosis {
+  // Everyone who never moved is listed, under their own stack.
+  claim every p: Int {
+    outcome.still.processes.holds(p)
+      == (is_grouped(result.unusual, p) or is_grouped(result.common, p))
+  }
+
+  claim are_true_to(result.unusual, outcome.still) and are_true_to(result.common, outcome.still)
+  claim if outcome.samples.last() is some(last) {
+    limit = unusual_limit(last.process_count)
+    (every group in result.unusual { size_of(group) <= limit })
+      and (every group in result.common { size_of(group) > limit })
+  }
+
+  claim is_smallest_first(result.unusual) and is_largest_first(result.common)
+  claim result.picks.size <= 5
+  claim every chosen in result.picks { chosen.is_fair(result.unusual, result.common, outcome) }
+
+  // Nobody is sent to debug a process as stuck or waiting when it's known to have moved.
+  claim every chosen in result.picks {
+    if chosen.reason is :stuck(_) | :waiting(_) { not outcome.moved.holds(chosen.process) }
+  }
+
   last = outcome.samples.last() else panic("a run has at least one sample")
   limit = unusual_limit(last.process_count)
-  groups = outcome.still.groups().sorted_by(group => {
+  (unusual, common) = split_by_size(groups_by_size(outcome.still), limit)
+  Diagnosis { unusual, common, picks: choose_picks(unusual, common, outcome, last) }
+}
+
+fn groups_by_size(tree: CallTree) -> List<Group> {
+  claim every p: Int { tree.processes.holds(p) == is_grouped(result, p) }
+  claim are_true_to(result, tree) and is_smallest_first(result)
+
+  tree.groups().sorted_by(group => {
     lowest = group.processes.lowest() else panic("a group is never empty")
     (group.processes.count(), lowest)
   })
+}
 
-  unusual = groups.filter(group => group.processes.count() <= limit)
-  common = groups.filter(group => group.processes.count() > limit).reversed()
+// Returns the groups of up to `limit` processes, and then the others in the opposite order.
+fn split_by_size(groups: [Group], limit: Int) -> (List<Group>, List<Group>) {
+  proved require is_smallest_first(groups)
+  claim every p: Int {
+    is_grouped(groups, p) == (is_grouped(result.0, p) or is_grouped(result.1, p))
+  }
+
+  claim every tree: CallTree {
+    if are_true_to(groups, tree) { are_true_to(result.0, tree) and are_true_to(result.1, tree) }
+  }
+
+  claim is_smallest_first(result.0) and every group in result.0 { size_of(group) <= limit }
+  claim is_largest_first(result.1) and every group in result.1 { size_of(group) > limit }
+
+  first_large = groups.find_where(group => group.processes.count() > limit) else groups.size
+  (copy groups[..first_large], groups[first_large..].reversed())
+}
+
+fn choose_picks(unusual: [Group], common: [Group], outcome: Outcome, last: Sample) -> List<Pick> {
+  proved require identical(outcome.samples.last(), some(last))
+  claim result.size <= max_picks
+  claim every chosen in result { chosen.is_fair(unusual, common, outcome) }
 
   var always_missing = last.missing
-  for sample in outcome.samples { always_missing = always_missing.intersection(sample.missing) }
+  for at, sample in outcome.samples {
+    invariant every p: Int {
+      always_missing.holds(p)
+        == (last.missing.holds(p) and every done in outcome.samples[..at] { done.missing.holds(p) })
+    }
+
+    always_missing = always_missing.intersection(sample.missing)
+  }
 
   // The suspects come first, and then ordinary processes to compare them with.
   var reasons = unusual.map(group => Reason.stuck(group))
@@ -41,7 +138,7 @@ pub fn diagnose(outcome: Outcome) -> Diagnosis {
 
   var picks = reasons.filter_map(reason => pick(reason, last.missing))
   picks.truncate(max_picks)
-  Diagnosis { unusual, common, picks }
+  picks
 }
 
 pub fn Reason.processes(self) -> Ranges {
@@ -53,7 +150,9 @@ pub fn Reason.processes(self) -> Ranges {
 
 // Prefers a process that answered in the last sample, since a debugger can probably reach it.
 fn pick(reason: Reason, missing: Ranges) -> Pick? {
-  claim if result is some(chosen) { reason.processes().holds(chosen.process) }
+  claim if result is some(chosen) {
+    reason.processes().holds(chosen.process) and identical(chosen.reason, reason)
+  }
 
   processes = reason.processes()
   process = try (processes.minus(missing).lowest() else processes.lowest())
@@ -62,6 +161,8 @@ fn pick(reason: Reason, missing: Ranges) -> Pick? {
 
 // Every process in an unusual group.
 pub fn Diagnosis.suspects(self) -> Ranges {
+  claim every p: Int { result.holds(p) == is_grouped(@unusual, p) }
+
   var suspects = ranges.empty()
   for group in @unusual { suspects = suspects.union(group.processes) }
   suspects

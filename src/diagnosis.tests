@@ -50,3 +50,14 @@ test "only a few are picked, however many groups are unusual" {
   diagnosis = diagnose_job((process, _) => stack("place_{process}"))
   expect diagnosis.unusual.size == 25 and diagnosis.picks.size == 5
 }
+
+test "common groups come largest first, and the largest is the one that's picked" {
+  diagnosis = diagnose_job((process, _) => match process {
+    0..=7 => stack("read")
+    8..=18 => stack("barrier")
+    else => stack("write")
+  })
+
+  expect labels(diagnosis.common) == ["8-18", "0-7", "19-24"]
+  expect picked(diagnosis) == [8]
+}

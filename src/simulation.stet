@@ -18,15 +18,16 @@ pub data Plan {
   crashes: List<Crash> = [],
 }
 
-pub data Outcome {
-  samples: List<Sample>,
-  still: CallTree,  // the processes that never moved
-  moved: Ranges,
-  lost: Ranges,  // the collectors whose children were adopted
-  elapsed: Duration,
-  sent: Int,
-  dropped: Int,
+pub type Outcome {
+  pub readonly samples: List<Sample>,
+  pub readonly still: CallTree,  // the processes that never moved
+  pub readonly moved: Ranges,
+  pub readonly lost: Ranges,  // the collectors whose children were adopted
+  pub readonly elapsed: Duration,
+  pub readonly sent: Int,
+  pub readonly dropped: Int,
 }
+  claim every p: Int { not (@still.processes.holds(p) and @moved.holds(p)) }
 
 type Event =
   | delivery(from: Node, to: Node, Message)
