@@ -38,13 +38,65 @@ type World {
   layout: Layout,
   network: Network<Event>,
   collectors: List<Collector?>,  // by number, with none for one that has crashed
-  report: Report? = none,        // the front end's answer, until the operator takes it
+  // the front end's answer, until the operator takes it
+  report: (Size, Report)? = none,
+}
+
+// Whether process `p` really had this stack in this sample.
+pub spec fn is_real(
+  stack_at: fn(Size, Size) -> Stack?,
+  sample: Int,
+  stack: [Text],
+  p: Int,
+) -> Bool {
+  Size.of(p) is some(process)
+    and Size.of(sample) is some(number)
+    and stack_at(process, number) is some(real)
+    and real == stack
+}
+
+pub spec fn is_real_tree(stack_at: fn(Size, Size) -> Stack?, sample: Int, tree: CallTree) -> Bool {
+  every stack: [Text], p: Int {
+    if tree.ends_at(stack, p) { is_real(stack_at, sample, stack, p) }
+  }
+}
+
+spec fn is_honest(stack_at: fn(Size, Size) -> Stack?, from: Node, message: Message) -> Bool {
+  every sample: Int, stack: [Text], p: Int {
+    if collector.tells(from, message, sample, stack, p) { is_real(stack_at, sample, stack, p) }
+  }
+}
+
+// Whether every stack that's held or on its way anywhere is a real one.
+spec fn World.is_honest(self, stack_at: fn(Size, Size) -> Stack?) -> Bool {
+  (every event: Event {
+    if @network.carries(event) and event is :delivery(from, _, message) {
+      is_honest(stack_at, from, message)
+    }
+  })
+    and (every slot in @collectors {
+      if slot is some(live) {
+        every stack: [Text], p: Int {
+          if live.knows(stack, p) { is_real(stack_at, live.sample, stack, p) }
+        }
+      }
+    })
+    and if @report is some((sample, report)) { is_real_tree(stack_at, sample, report.tree) }
 }
 
 // `stack_at` gives a process's stack in a sample, or none if it doesn't answer.
 pub fn run(plan: Plan, rng: random.Rng, stack_at: fn(Size, Size) -> Stack?) -> Outcome {
+  // Whatever crashes or is lost, each sample lists a process only under the stack that it had then.
+  claim result.samples.size == plan.sample_count
+  claim every index, sample in result.samples {
+    sample.process_count == plan.layout.process_count
+      and is_real_tree(stack_at, index + 1, sample.tree)
+  }
+
   var world = World.new(plan, rng), samples = List<Sample>(), lost = ranges.empty()
   for number in 1..=plan.sample_count {
+    invariant world.is_honest(stack_at)
+
     for crash in plan.crashes {
       if crash.sample == number { world.network.schedule(crash.after, :crash(crash.collector)) }
     }
@@ -77,9 +129,18 @@ fn World.new(plan: Plan, rng: random.Rng) -> World {
 
 // Messages that are still on their way when this returns arrive during the next sample.
 fn World.take_sample(edit self, number: Size, stack_at: fn(Size, Size) -> Stack?) -> Report {
+  proved require @is_honest(stack_at)
+  claim @is_honest(stack_at) and is_real_tree(stack_at, number, result.tree)
+
   @deliver(:operator, :collector(front_end), :ask(number), stack_at)
   loop {
-    if @report.take() is some(report) { return report }
+    invariant @is_honest(stack_at)
+
+    if @report.take() is some((sample, report)) {
+      if sample != number { panic("the front end reports each sample once") }
+      return report
+    }
+
     event = @network.next() else panic("the front end keeps a timer until it has reported")
     match take event {
       :delivery(from, to, message) => @deliver(from, to, message, stack_at)
@@ -96,8 +157,11 @@ fn World.deliver(
   take message: Message,
   stack_at: fn(Size, Size) -> Stack?,
 ) {
+  proved require @is_honest(stack_at) and is_honest(stack_at, from, message)
+  claim @is_honest(stack_at)
+
   match to {
-    :operator => if take message is :report(_, report) { @report = report }
+    :operator => if take message is :report(sample, report) { @report = (sample, report) }
     // A process has just one rule: it tells its stack to whoever asks.
     :process(process) => if message is :ask(sample) and stack_at(process, sample) is some(stack) {
       @send(to, from, :stack(sample, stack))
