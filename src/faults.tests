@@ -19,3 +19,10 @@ test "as many processes are silent as were asked for" (seed: Int) {
   silent = silent_processes(Layout.new(8, 2), count, edit rng)
   expect silent.size == count and silent.all(process => process < 8)
 }
+
+test "crashes are spread over the samples, and over the time that one takes" {
+  var rng = random.new(1)
+  planned = crashes(Plan { layout: Layout.new(64, 2), sample_count: 3 }, Set(), 62, edit rng)
+  expect Set.of(planned.map(crash => Int(crash.sample))) == Set.of([1, 2, 3])
+  expect planned.any(crash => crash.after < 30ms) and planned.any(crash => crash.after > 90ms)
+}

@@ -5,6 +5,9 @@ import ./network { Percent }
 type Script = List<[Place?; 3]> where 1 <= it.size <= 24
 type SmallFanout = Int where 2 <= it <= 4
 
+// A message and its reply then take less than the 400ms that eight asks do.
+type ShortDelay = Int where 0 <= it < 200
+
 data Mishap { victim: u8, sample: u8, after_ms: u8 }
 
 fn run_script(
@@ -32,13 +35,18 @@ fn is_still(places: [Place]) -> Bool {
   places.size >= 2 and places.all(place => place == places[0])
 }
 
+fn has_moved(places: [Place]) -> Bool { places.any(place => place != places[0]) }
+
 test "crashes cost no process, and the stuck ones are all found" (
   script: Script,
   fanout: SmallFanout,
   mishaps: List<Mishap>,
+  delay: ShortDelay,
   seed: Int,
 ) {
-  outcome = run_script(script, fanout, Conditions {}, mishaps, seed)
+  max_delay = each(10ms, Duration.from_ms(delay))
+  outcome = run_script(script, fanout, Conditions { max_delay }, mishaps, seed)
+  if mishaps.is_empty() { expect outcome.lost.is_empty() }
   expect outcome.samples.size == 3
   for process, places in script {
     for index, sample in outcome.samples {
@@ -49,6 +57,7 @@ test "crashes cost no process, and the stuck ones are all found" (
 
     answered = places.filter_map(place => place)
     expect members(outcome.still.processes).has(process) == is_still(answered)
+    expect members(outcome.moved).has(process) == has_moved(answered)
   }
 }
 
@@ -80,6 +89,7 @@ test "whatever is lost or late, each process is at its own stack or missing" (
     if is_called_still { expect is_still(arrived) }
     if is_still(answered) and is_still(arrived) { expect is_called_still }
     if members(outcome.moved).has(process) { expect answered.size >= 2 and not is_still(answered) }
+    if has_moved(arrived) { expect members(outcome.moved).has(process) }
   }
 }
 
@@ -120,4 +130,37 @@ test "a sample ends even if no message arrives" {
   outcome = run_in_main(Plan { layout: Layout.new(16, 2), sample_count: 2, conditions })
   expect outcome.samples.all(sample => sample.missing.label(9) == "0-15")
   expect outcome.still.processes.is_empty()
+}
+
+test "a move still counts when its stack never gets to the top" {
+  // Process 0 is at main in the first and third samples, and elsewhere in the second.
+  var script = List<[Place?; 3]>.filled(8, [:main, :main, :main])
+  script[0][1] = :solve
+  var seen_only_below = 0
+  for seed in 0..100 {
+    outcome = run_script(script, 2, Conditions { max_delay: 500ms }, [], seed)
+    expect members(outcome.moved).all(process => process == 0)
+    if members(outcome.samples[1].missing).has(0) and not outcome.moved.is_empty() {
+      seen_only_below += 1
+    }
+  }
+
+  expect seen_only_below > 0
+}
+
+// The tests of crashes would say little if the crashes all came at the start.
+test "a crash comes in its own sample, at its own moment" {
+  (sample, after, is_noticed) =
+    each((1, 0ms, true), (1, 1h, false), (2, 0ms, true), (3, 0ms, false))
+  crashes: List<Crash> = [Crash { collector: 1, sample: Positive(sample), after }]
+  outcome = run_in_main(Plan { layout: Layout.new(8, 2), sample_count: 2, crashes })
+  expect members(outcome.lost) == if is_noticed { [1] } else { [] }
+}
+
+test "messages are counted as they're sent and lost" {
+  layout = Layout.new(3, 4)
+  calm = run_in_main(Plan { layout, sample_count: 2 })
+  expect (calm.sent, calm.dropped) == (2 * 3 * 2, 0)
+  deaf = run_in_main(Plan { layout, sample_count: 2, conditions: Conditions { loss: 100 } })
+  expect (deaf.sent, deaf.dropped, deaf.elapsed) == (2 * 3 * 8, 2 * 3 * 8, 800ms)
 }
