@@ -1,6 +1,7 @@
 // These tests run the real main on a simulated machine.
+import random
 import server/scenarios { CommandResult, run_command }
-import ./helpers { expand, read_picture }
+import ./helpers { expand, number, read_picture }
 
 fn with_tool(scene: fn()) { scenarios.run(main, autostart: false, scene) }
 
@@ -114,5 +115,69 @@ test "a process isn't called stuck once a late report has said that it moved" wi
     unusual = sections("-n 16 --fanout 2 --samples 6 --delay 400ms --seed 92")[3]
     expect unusual.lines().size == 3
     expect unusual.lines()[1..].all(line => line.contains("exchange_halo"))
+  })
+}
+
+// The job is large enough that a comma in a process's number would show.
+test "each printed range has the processes that the job put at that stack" with scenarios {
+  kind = each(job.Kind.all)
+  var rng = random.new(7)
+  subject = Job.new(kind, 1100, edit rng)
+  with_tool(() => {
+    printed = sections(
+      "--job {kind.name} -n 1100 --seed 7 --samples 2 --crashes 4 --groups 99 --ranges 999 --every-sample"
+    )
+
+    for sample in 1..=2 {
+      var expected = Map<Text, List<Int>>()
+      for process in 0..1100 {
+        expected.get_or_insert(subject.stack_at(process, sample).join(" "), []).push(process)
+      }
+
+      (heading, picture) = printed[sample].cut('\n')
+      expect heading == "Sample {sample}: 1,100 reported, 0 missing"
+      expect read_picture(picture else "").shown == expected
+    }
+  })
+}
+
+test "every label is cut to --ranges, and counts the processes that it leaves out" with scenarios {
+  with_tool(() => {
+    options = "--job deadlock -n 200 --fanout 4 --crashes 20 --silent 9 --groups 99"
+    whole = sections("{options} --ranges 999")
+      .flat_map(section => section.lines().map(line => Text(line)))
+    short =
+      sections("{options} --ranges 2").flat_map(section => section.lines().map(line => Text(line)))
+    expect short == whole.map(line => with_two_ranges(line))
+    expect ["Adopted", "Sample", "processes  ["].all(
+      kind => short.any(line => line.contains(kind) and line.contains(" more]"))
+    )
+  })
+}
+
+fn with_two_ranges(line: Str) -> Text {
+  (before, some(rest)) = line.cut('[') else return line
+  (label, some(after)) = rest.cut(']') else panic("expected the label's end")
+  spans = label.split(',').list()
+  if spans.size <= 2 { return line }
+  "{before}[{spans[..2].join(",")} +{spans[2..].sum(span => expand(span).size)} more]{after}"
+}
+
+test "the overview counts lost messages, and names the collectors that crashed" with scenarios {
+  with_tool(() => {
+    // Every ask of the three processes is lost, and there are eight of them.
+    expect sections("-n 3 --samples 1 --loss 100")[0].lines() == [
+      "Took 1 sample of 3 processes through 0 collectors, in 400ms of simulated time.",
+      "The network lost 24 of 24 messages.",
+    ]
+
+    [_, "network", "lost", lost, "of", sent, _] =
+      sections("-n 64 --loss 10")[0].lines()[1].words().list() else panic("expected two counts")
+    expect 7 * number(sent) < 100 * number(lost) < 13 * number(sent)
+
+    // With no delay, a crash comes at the very start of its sample.
+    crashing = each("--crashes 6", "--crash 6 --crashes 5")
+    expect sections("-n 8 --fanout 2 --delay 0ms {crashing}")[0].lines()[1]
+      == "Adopted the children of 6 collectors that stopped answering  [1-6]"
   })
 }

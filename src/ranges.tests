@@ -26,3 +26,7 @@ test "a shortened label counts the numbers that it leaves out" {
   expect set.label(4) == "0-2,5,8-9,11"
   expect set.label(2) == "0-2,5 +3 more"
 }
+
+test "large numbers are written in full" {
+  expect set_of([999, 1000, 1001, 4095, 2_147_483_646]).label(3) == "999-1001,4095,2147483646"
+}

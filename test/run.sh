@@ -19,3 +19,11 @@ expect_line 'Across the samples: 99,984 moved, 16 never moved.'
 
 "$PROGRAM" --crashes 100 --loss 10 --silent 3 > out
 expect_line 'Across the samples: 4,091 moved, 2 never moved, 3 not heard from twice.'
+
+# Output that can't be written is an error.
+if [ -w /dev/full ]; then
+  status=0
+  "$PROGRAM" > /dev/full 2> out || status=$?
+  [ "$status" = 1 ] && grep -q '^stuck: the output is incomplete' out ||
+    { echo "expected exit code 1 for a full disk, but got $status:"; cat out; exit 1; }
+fi
