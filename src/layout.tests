@@ -23,6 +23,15 @@ test "every process and collector is below the front end once, and nobody has to
   }
 }
 
+test "wide and deep trees have every process too" {
+  (process_count, fanout) = each((4097, 2), (5000, 70), (40_001, 200), (3000, 2_147_483_647))
+  layout = Layout.new(process_count, fanout)
+  nodes = nodes_below(layout, front_end)
+  expect nodes.size == process_count + layout.collector_count()
+  expect nodes.filter(node => node is :process(_))
+    == List.filled_by(process_count, process => Node.process(process))
+}
+
 test "4,096 processes take two levels of collectors" {
   layout = Layout.new(4096, 16)
   expect layout.collector_count() == 16 + 256 and layout.depth() == 3

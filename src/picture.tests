@@ -1,4 +1,5 @@
-import ./helpers { Place, check_picture, set_of, tree_of }
+import ./helpers { Place, check_picture, read_picture, read_sizes, set_of, tree_of }
+import ./messages { Report }
 
 type Few = Int where 1 <= it <= 8
 
@@ -36,4 +37,27 @@ test "a picture with every kind of line" {
     "   2  │  └─ … hidden: 2 groups of 1",
     "   2  └─ … hidden: 1 group of 2",
   ]
+}
+
+test "the line for hidden groups gives every size, however many there are" (
+  runs: List<(u16, Few)>,
+) {
+  var sizes = List<Int>.filled(1200, 1)
+  for (size, count) in runs { sizes.grow_by(count, Int(size) + 1) }
+  expect read_sizes(hidden_groups(sizes)) == sizes.sorted().reversed()
+}
+
+test "hundreds of groups with deep stacks are each shown whole, or counted" {
+  stack_of = List.filled_by(300, p => List.filled_by(40, depth => "f{p % 150 / (40 - depth)}"))
+  reports = List.filled_by(300, p => Report { tree: calls.of_stack(p, stack_of[p]) })
+  tree = messages.combine(reports).tree
+
+  groups = each(1, 150)
+  reading = read_picture(draw(tree, ranges.empty(), Room { groups, ranges: 300 }))
+  expect reading.shown.size == groups
+  expect reading.hidden.map(each => each.1) == List.filled(150 - groups, 2)
+  for frames, processes in reading.shown {
+    expect processes == [processes[0], processes[0] + 150]
+    expect frames == stack_of[processes[0]].join(" ")
+  }
 }
