@@ -82,7 +82,6 @@ pub proof fn branch_continues(tree: CallTree, stack: [Text], rest: [Text], p: In
     == (tree.branch_at(stack) is some(branch) and branch.ends_at(rest, p))
 
   if stack.size > 0 and tree.calls.first_where(each => each.frame == stack[0]) is some(call) {
-    prove (stack + rest)[1..] == stack[1..] + rest
     branch_continues(call.tree, stack[1..], rest, p)
   }
 }
@@ -93,7 +92,6 @@ pub proof fn branch_of_branch(tree: CallTree, stack: [Text], rest: [Text]) {
   }
 
   if stack.size > 0 and tree.calls.first_where(each => each.frame == stack[0]) is some(call) {
-    prove (stack + rest)[1..] == stack[1..] + rest
     branch_of_branch(call.tree, stack[1..], rest)
   }
 }
@@ -276,10 +274,6 @@ pub fn CallTree.agreeing(self, other: CallTree) -> Ranges {
 
     invariant every stack: [Text], p: Int {
       if leads_to(@calls[..at], stack, p) { same.holds(p) == other.ends_at(stack, p) }
-    }
-
-    prove every p: Int {
-      if call.tree.processes.holds(p) { @stack_of(p) == [call.frame] + call.tree.stack_of(p) }
     }
 
     if other.calls.first_where(each => each.frame == call.frame) is some(twin) {

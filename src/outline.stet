@@ -131,7 +131,6 @@ fn outline_of(tree: CallTree, take frames: Stack, shown: Ranges) -> Outline {
         <= if tree.ending.holds(p) or calls.reaches(tree.calls[..at], p) { 1 } else { 0 }
     }
 
-    prove identical(tree.branch_at([call.frame]), some(call.tree))
     if call.tree.processes.intersection(shown).is_empty() {
       hidden.append(group_sizes(call.tree))
     } else {

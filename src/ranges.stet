@@ -113,6 +113,7 @@ pub fn Ranges.union(self, other: Ranges) -> Ranges {
       both.holds(n) == (covers(@spans[..i], n) or covers(other.spans[..j], n))
     }
 
+    // The spans are taken in order of their starts, as `extend` needs.
     invariant every span in both.spans {
       (i == @spans.size or span.from <= @spans[i].from)
         and (j == other.spans.size or span.from <= other.spans[j].from)
