@@ -23,6 +23,7 @@ SPEC.md is a short brief. These are the readings that the program takes, for the
 - A move counts if any collector saw it and got word to the top, even if that sample's stack was lost on the way, or the word came late or from a collector that had been given up on. A stack that comes too late for its sample is thrown away, and isn't compared.
 - A group's size is of those known never to have moved. So when most answers are lost, what's left of a large group can look unusual. The count of those "not heard from twice" shows when to doubt it.
 - A shortened tree keeps the groups that have stuck processes first, and then the largest.
+- Unusual groups are listed smallest first, with ties going to the one that has the lowest process. Common groups are listed in just the opposite order.
 - At most five processes are picked: one from each unusual group, smallest first, then one that's missing from every sample, one from the largest common group, and one that moves. Each is the lowest-numbered of its kind that answered in the last sample, or else just the lowest.
 - Delays are whole milliseconds.
 - Counts on the command line go up to 2,147,483,647, as MPI's process numbers do, though memory runs out long before.

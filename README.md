@@ -68,22 +68,44 @@ reply, a process is left out of that sample, and a collector's children are adop
 | diagnosis, outline, picture, summary, main | the findings, and the command that prints them |
 
 ## What's proved, and what's tested
+The proofs are about the values that a run works out, in the calls that return. They stop before
+anything is turned into text.
+
 **Proved,** for every input:
-- In each sample, every process is at exactly one stack ending or in the missing list. That no
-  stack comes from outside the job is checked on every sample, as it runs.
-- Merging reports drops no process, and lists each only under a stack that it was reported with. A
-  branch's ranges hold just the processes that end in it or below it.
-- Whatever messages reach a collector, in whatever order, it only reports stacks that it was given
-  for that process and that sample.
+- In each sample, every process is at exactly one stack ending or in the missing list.
+- Through a whole run, whatever crashes or is lost or late, a sample lists a process only under the
+  stack that it really had in that sample. That it's listed at all, and not missing, is only tested.
+- Merging reports drops no process. A branch's ranges hold just the processes that end in it or
+  below it.
 - In comparing samples, a process counts as never moved just when it answered at least twice with
   no change of stack, and wasn't reported from below as having moved.
-- A shortened tree has as many groups of each size, shown or hidden, as the whole tree has.
+- Of each collector by itself, whatever messages reach it and in whatever order:
+  - Every process in an answer that it was waiting for is in its report of that sample.
+  - It knows of just the moves that it saw or was told of, however late. Each new report has them
+    all.
+  - It asks every child, and keeps asking. Within a sample, it only gives up on one whose count of
+    ignored asks has run out. If that's a collector, it adopts the children that the layout names,
+    into the same sample.
+  - When it finishes a sample, it sends the report to everyone who asked.
+- Every process that the top found never to have moved is listed under its own stack, and none
+  that it knows to have moved is. Unusual groups are no larger than the square root of the job's
+  size, and come smallest first. The others are larger, and come largest first.
+- There are at most five picks, and each is stuck, waiting, missing or moving as its reason says.
+- A shortened tree has as many groups of each size, shown or hidden, as the whole tree has. Each
+  group or fork that it shows has its own stack and just its own processes, and no process is in
+  two of its groups.
+
+**Checked as it runs,** on every sample: no stack comes from outside the job, and the front end's
+report is for the sample that was asked for.
 
 **Only tested,** mostly on generated jobs, crashes, losses and delays:
-- The answers do reach the top, along with who moved. With no loss and short delays, crashes cost
+- The collectors together get the answers to the top, along with who moved, and the findings come
+  from comparing the samples that are printed. With no loss and delays under 200 ms, crashes cost
   no process at all.
 - Every sample ends.
-- The choice of unusual groups, and of processes to debug.
-- The printed text, including the hidden sizes in it. Tests read the trees back, and expand their
-  ranges.
-- The simulated network, the made-up jobs and the options.
+- The layout has every process below the front end once.
+- Which processes are picked, which groups a shortened tree keeps, and which fork a hidden size
+  hangs from.
+- The printed text, including its ranges, its hidden sizes and the shortening of its lists. Tests
+  read it back, and compare it with a plain model of the job.
+- The simulated network's losses and delays, the made-up jobs and the options.
