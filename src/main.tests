@@ -118,6 +118,17 @@ test "a process isn't called stuck once a late report has said that it moved" wi
   })
 }
 
+// Process 1 is at the same place in samples 1 and 6. Its stacks for the four between are all
+// different, and all get to the top, but too late for their samples.
+test "a process isn't called stuck once a late stack has shown that it moved" with scenarios {
+  with_tool(() => {
+    expect sections("-n 16 --samples 6 --delay 800ms")[3].lines()[1..] == [
+      "  1 process  [11]  main > time_step > exchange_halo > pack_buffer > pthread_mutex_lock",
+      "  1 process  [12]  main > time_step > exchange_halo > MPI_Waitall > futex_wait",
+    ]
+  })
+}
+
 // The job is large enough that a comma in a process's number would show.
 test "each printed range has the processes that the job put at that stack" with scenarios {
   kind = each(job.Kind.all)
