@@ -70,6 +70,20 @@ pub spec fn tells_of_move(message: Message, p: Int) -> Bool {
   message is :report(_, report) and report.moved.holds(p)
 }
 
+// Whether, for all that the collector has heard, process `p` may always have been at `stack`.
+pub spec fn Collector.allows(self, stack: [Text], p: Int) -> Bool {
+  @history.allows(stack, p) and messages.all_allow(@answers, stack, p)
+}
+
+// The same for one message, whichever sample it's about.
+pub spec fn allows(from: Node, message: Message, stack: [Text], p: Int) -> Bool {
+  match message {
+    :stack(_, frames) => frames == stack or not (from is :process(n) and n == p)
+    :report(_, report) => motion.allows(report.tree, report.moved, stack, p)
+    :ask(_) | :working(_) => true
+  }
+}
+
 pub spec fn Collector.has_finished_since(self, before: Collector) -> Bool {
   @sample == before.sample and @waiting.is_empty() and not before.waiting.is_empty()
 }
@@ -141,6 +155,12 @@ pub fn Collector.on_message(edit self, from: Node, take message: Message) -> Lis
     }
   }
 
+  // A process can be stuck at a stack just as long as no message has said otherwise, whoever it
+  // was from and however late it was.
+  claim every stack: [Text], p: Int {
+    @allows(stack, p) == ((old self).allows(stack, p) and allows(from, old message, stack, p))
+  }
+
   // Word of a move is kept, whoever it's from and however late it is, and is never made up.
   claim every p: Int {
     @knows_moved(p)
@@ -200,6 +220,7 @@ pub fn Collector.on_timer(edit self, sample: Size, layout: Layout) -> List<Actio
 
   claim @vouches_for(result)
   claim every p: Int { @has_heard(p) == (old self).has_heard(p) }
+  claim every stack: [Text], p: Int { @allows(stack, p) == (old self).allows(stack, p) }
   claim every p: Int {
     @knows_moved(p) == ((old self).knows_moved(p) or @saw_move_since(old self, p))
   }

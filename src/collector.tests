@@ -1,4 +1,4 @@
-import ./helpers { members, set_of, stack, stacks_of, tree_of }
+import ./helpers { Place, members, set_of, stack, stacks_of, tree_of }
 
 const parent = Node.collector(0)
 
@@ -159,6 +159,53 @@ test "a move counts even if the sample that it came in is never finished" {
   _ = collector.on_message(:collector(1), :report(2, Report { moved: set_of([0]) }))
   _ = collector.on_message(:operator, :ask(3))
   expect_move_reported(edit collector, 3)
+}
+
+type Pair = Int where 0 <= it <= 1
+type Early = Int where 1 <= it <= 3
+
+// What may happen to a collector of process 0 and collector 3. Process 1 is a stranger to it,
+// until it adopts that collector's children.
+type Happening =
+  | asked(Early)
+  | stack_from(process: Pair, sample: Early, Place)
+  | report_of(process: Pair, sample: Early, Place, says_it_moved: Bool)
+  | ticks(Early)
+
+test "a report names just those heard at two stacks or said to have moved, whenever that was" (
+  happenings: List<Happening>,
+) {
+  var collector = Collector.new([:process(0), :collector(3)])
+  var heard_at = List.filled(2, Set<Place>()), said_to_move = Set<Int>()
+  for happening in happenings {
+    match happening {
+      :asked(sample) => _ = collector.on_message(parent, :ask(sample))
+      :stack_from(process, sample, place) => {
+        heard_at[process].add(place)
+        _ = collector.on_message(:process(process), :stack(sample, stack(place.frames)))
+      }
+      :report_of(process, sample, place, says_it_moved) => {
+        heard_at[process].add(place)
+        if says_it_moved { said_to_move.add(process) }
+        tree = calls.of_stack(process, stack(place.frames))
+        moved = if says_it_moved { ranges.single(process) } else { ranges.empty() }
+        _ = collector.on_message(:collector(3), :report(sample, Report { tree, moved }))
+      }
+      :ticks(count) => for _ in 0..3 * count {
+        _ = collector.on_timer(collector.sample, eight_processes)
+      }
+    }
+  }
+
+  // Nobody answers in a last sample.
+  _ = collector.on_message(parent, :ask(4))
+  var actions = List<Action>()
+  while actions is not [:send(_, :report(_, _))] {
+    actions = collector.on_timer(4, eight_processes)
+  }
+
+  expect members(report_in(actions).moved)
+    == helpers.numbers_where(2, p => heard_at[p].size > 1 or said_to_move.has(p))
 }
 
 // Runs the timer until the collector reports, and counts the asks that each node got on the way.

@@ -1,5 +1,6 @@
 // What the nodes say to each other. Any message may be lost, late or out of order.
 import ./calls { CallTree, Stack }
+import ./motion
 import ./ranges { Ranges }
 
 // Each message starts with the number of the sample that it's about. They count from 1.
@@ -13,6 +14,11 @@ pub data Report {
   tree: CallTree = calls.empty(),
   moved: Ranges = ranges.empty(),  // the processes that were seen to move, in any sample so far
   lost: Ranges = ranges.empty(),   // the collectors whose children have been adopted
+}
+
+// Whether, for all that the reports show, process `p` may always have been at `stack`.
+pub spec fn all_allow(reports: [Report], stack: [Text], p: Int) -> Bool {
+  every report in reports { motion.allows(report.tree, report.moved, stack, p) }
 }
 
 // Merges by halves, so that a collector with thousands of children doesn't take quadratic time.

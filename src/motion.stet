@@ -30,6 +30,15 @@ pub spec fn differs(before: CallTree, after: CallTree, p: Int) -> Bool {
     and not after.ends_at(before.stack_of(p), p)
 }
 
+// Whether, for all that these stacks and moves show, process `p` may always have been at `stack`.
+pub spec fn allows(tree: CallTree, moved: Ranges, stack: [Text], p: Int) -> Bool {
+  not moved.holds(p) and (tree.ends_at(stack, p) or not tree.processes.holds(p))
+}
+
+pub spec fn History.allows(self, stack: [Text], p: Int) -> Bool {
+  allows(@latest, @moved, stack, p)
+}
+
 pub fn History.new() -> History {
   claim result.samples.size == 0
   claim every p: Int { not result.moved.holds(p) }
