@@ -20,7 +20,8 @@ SPEC.md is a short brief. These are the readings that the program takes, for the
 - A slow collector can't be told from a crashed one, so its children are adopted too. Adoption lasts for the rest of the run, and a crashed collector doesn't restart.
 - A crash comes at a moment that the seed chooses. One that comes after the collector's last report isn't noticed, or listed.
 - Processes are numbered from 0. Collectors are numbered from 1, level by level from the top.
-- A move counts if any collector saw it and got word to the top, even if that sample's stack was lost on the way, or the word came late or from a collector that had been given up on. A stack that comes too late for its sample is thrown away, and isn't compared.
+- A move counts if any collector saw it and got word to the top, even if that sample's stack was lost on the way, or the word came late or from a collector that had been given up on.
+- A stack that comes too late for its sample is left out of it, and doesn't count as one of a process's two answers. It's still compared, so it can show a move.
 - A group's size is of those known never to have moved. So when most answers are lost, what's left of a large group can look unusual. The count of those "not heard from twice" shows when to doubt it.
 - A shortened tree keeps the groups that have stuck processes first, and then the largest.
 - Unusual groups are listed smallest first, with ties going to the one that has the lowest process. Common groups are listed in just the opposite order.

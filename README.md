@@ -77,12 +77,12 @@ anything is turned into text.
   stack that it really had in that sample. That it's listed at all, and not missing, is only tested.
 - Merging reports drops no process. A branch's ranges hold just the processes that end in it or
   below it.
-- In comparing samples, a process counts as never moved just when it answered at least twice with
-  no change of stack, and wasn't reported from below as having moved.
+- A collector counts a process as never moved just when it's in at least two of that collector's
+  samples, every stack of it that arrived was the same, and no report said that it had moved.
 - Of each collector by itself, whatever messages reach it and in whatever order:
   - Every process in an answer that it was waiting for is in its report of that sample.
-  - It knows of just the moves that it saw or was told of, however late. Each new report has them
-    all.
+  - Each new report names as moved just the processes that it has had two different stacks of, or
+    was told had moved, however late the word came.
   - It asks every child, and keeps asking. Within a sample, it only gives up on one whose count of
     ignored asks has run out. If that's a collector, it adopts the children that the layout names,
     into the same sample.

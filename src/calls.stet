@@ -248,6 +248,28 @@ pub spec fn is_grouped(groups: [Group], p: Int) -> Bool {
   any group in groups { group.processes.holds(p) }
 }
 
+// The processes that are in both trees, with different stacks.
+pub fn CallTree.differing(self, other: CallTree) -> Ranges {
+  claim every p: Int {
+    if result.holds(p) { @processes.holds(p) and other.processes.holds(p) }
+  }
+
+  claim every stack: [Text], p: Int {
+    if @ends_at(stack, p) and other.processes.holds(p) {
+      result.holds(p) != other.ends_at(stack, p)
+    }
+  }
+
+  claim every stack: [Text], p: Int {
+    if other.ends_at(stack, p) and @processes.holds(p) { result.holds(p) != @ends_at(stack, p) }
+  } by {
+    has_one_stack(other, stack, @stack_of(p), p)
+  }
+
+  both = @processes.intersection(other.processes)
+  if both.is_empty() { both } else { both.minus(@agreeing(other)) }
+}
+
 // The processes that have the same stack in both trees.
 pub fn CallTree.agreeing(self, other: CallTree) -> Ranges {
   claim every stack: [Text], p: Int {

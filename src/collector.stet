@@ -18,16 +18,18 @@ pub type Action =
 pub type Collector {
   children: List<Node>,           // including those that it has adopted
   lost: Ranges = ranges.empty(),  // the collectors that it, or one below it, has given up on
-  pub readonly history: History = History.new(),
+  history: History = History.new(),
   pub readonly sample: Size = 0,    // the newest that anyone has asked for
   waiting: Map<Node, Int> = Map(),  // the children yet to answer, and the asks that each ignored
   askers: List<Node> = [],
   answers: List<Report> = [],
-  report: Report = Report {},  // the merged answers, once nobody is left to wait for
+  leftovers: List<Report> = [],  // answers that no sample wants, until they're checked for moves
+  report: Report = Report {},    // the merged answers, once nobody is left to wait for
 }
 
 pub fn Collector.new(take children: List<Node>) -> Collector {
   require not children.is_empty()
+  claim every stack: [Text], p: Int { result.allows(stack, p) }
 
   Collector { children }
 }
@@ -61,18 +63,11 @@ pub spec fn Collector.has_heard(self, p: Int) -> Bool {
   any answer in @answers { answer.tree.processes.holds(p) }
 }
 
-// Whether the collector has word that process `p` moved, in its history or waiting to be merged.
-pub spec fn Collector.knows_moved(self, p: Int) -> Bool {
-  @history.moved.holds(p) or any answer in @answers { answer.moved.holds(p) }
-}
-
-pub spec fn tells_of_move(message: Message, p: Int) -> Bool {
-  message is :report(_, report) and report.moved.holds(p)
-}
-
 // Whether, for all that the collector has heard, process `p` may always have been at `stack`.
 pub spec fn Collector.allows(self, stack: [Text], p: Int) -> Bool {
-  @history.allows(stack, p) and messages.all_allow(@answers, stack, p)
+  @history.allows(stack, p)
+    and messages.all_allow(@answers, stack, p)
+    and messages.all_allow(@leftovers, stack, p)
 }
 
 // The same for one message, whichever sample it's about.
@@ -91,13 +86,13 @@ pub spec fn Collector.has_finished_since(self, before: Collector) -> Bool {
 // A sample goes into the history once, when it's finished, and its report has every known move.
 pub spec fn Collector.keeps_history_since(self, before: Collector) -> Bool {
   if not @has_finished_since(before) { return identical(@history.samples, before.history.samples) }
-  @history.samples == before.history.samples + [@report.tree]
-    and every p: Int { @report.moved.holds(p) == @knows_moved(p) }
+  @history.samples == before.history.samples + [@report.tree] and @is_right_about(@report.moved)
 }
 
-// Whether the collector has just finished a sample in which `p` left the stack that it last had.
-pub spec fn Collector.saw_move_since(self, before: Collector, p: Int) -> Bool {
-  @has_finished_since(before) and motion.differs(before.history.latest, @report.tree, p)
+// Whether `moved` has just the processes that can't have stayed at any one stack.
+pub spec fn Collector.is_right_about(self, moved: Ranges) -> Bool {
+  (every p: Int { moved.holds(p) or @allows(@history.stacks.stack_of(p), p) })
+    and every stack: [Text], p: Int { not (moved.holds(p) and @allows(stack, p)) }
 }
 
 pub spec fn asks(actions: [Action], child: Node, sample: Int) -> Bool {
@@ -161,14 +156,6 @@ pub fn Collector.on_message(edit self, from: Node, take message: Message) -> Lis
     @allows(stack, p) == ((old self).allows(stack, p) and allows(from, old message, stack, p))
   }
 
-  // Word of a move is kept, whoever it's from and however late it is, and is never made up.
-  claim every p: Int {
-    @knows_moved(p)
-      == ((old self).knows_moved(p)
-        or tells_of_move(old message, p)
-        or @saw_move_since(old self, p))
-  }
-
   claim @keeps_history_since(old self)
 
   // A new sample is asked of every child, and a child is waited for until it answers.
@@ -198,15 +185,10 @@ pub fn Collector.on_message(edit self, from: Node, take message: Message) -> Lis
   match take message {
     :ask(sample) => return @answer_ask(from, sample)
     :working(sample) => if @awaits(from, sample) { @waiting[from] = 0 }
-    :stack(sample, stack) => if @awaits(from, sample) and from is :process(process) {
-      return @accept(from, Report { tree: calls.of_stack(process, stack) })
+    :stack(sample, stack) => if from is :process(process) {
+      return @receive(from, sample, Report { tree: calls.of_stack(process, stack) })
     }
-    :report(sample, report) => {
-      if @awaits(from, sample) { return @accept(from, report) }
-
-      // Its stacks are of no use now, but a move counts whenever it's heard of.
-      @history.note_moves(report.moved)
-    }
+    :report(sample, report) => return @receive(from, sample, report)
   }
 
   []
@@ -221,10 +203,6 @@ pub fn Collector.on_timer(edit self, sample: Size, layout: Layout) -> List<Actio
   claim @vouches_for(result)
   claim every p: Int { @has_heard(p) == (old self).has_heard(p) }
   claim every stack: [Text], p: Int { @allows(stack, p) == (old self).allows(stack, p) }
-  claim every p: Int {
-    @knows_moved(p) == ((old self).knows_moved(p) or @saw_move_since(old self, p))
-  }
-
   claim @keeps_history_since(old self)
 
   // While a sample is unfinished, each tick either finishes it or asks again and sets the timer.
@@ -263,6 +241,7 @@ pub fn Collector.on_timer(edit self, sample: Size, layout: Layout) -> List<Actio
   awaited = @waiting.keys()
   for at, child in awaited {
     invariant identical(@history, old @history) and identical(@answers, old @answers)
+    invariant identical(@leftovers, old @leftovers)
     invariant every each in awaited[at..] { @waiting.has(each) }
     invariant every each, ignored in old @waiting {
       if ignored < patience { @waiting.get(each) is some(now) and now < patience }
@@ -299,8 +278,20 @@ pub fn Collector.on_timer(edit self, sample: Size, layout: Layout) -> List<Actio
   if @waiting.is_empty() { @finish() } else { @ask_children() }
 }
 
-// The silent collector may only be slow. That's safe, since no more of its stacks are accepted, and
-// its children answer anyone who asks. If some of them have crashed too, they're adopted in turn.
+// The finished samples, compared with each other and with all else that the collector has heard.
+pub fn Collector.findings(self) -> History {
+  claim identical(result.samples, @history.samples)
+  claim every stack: [Text], p: Int { result.allows(stack, p) == @allows(stack, p) }
+
+  var history = @history
+  rest = messages.combine(@leftovers + @answers)
+  history.compare(rest.tree, rest.moved)
+  history
+}
+
+// The silent collector may only be slow. That's safe, since no more of its stacks go into a sample,
+// and its children answer anyone who asks. If some of them have crashed too, they're adopted in
+// turn.
 fn Collector.adopt_children_of(edit self, silent: Size, layout: Layout) {
   claim identical(self, Collector {
     ..old self,
@@ -343,8 +334,8 @@ fn Collector.answer_ask(edit self, asker: Node, sample: Size) -> List<Action> {
     @sample = sample
     @waiting = Map.of(@children, child => (child, 0))
     @askers = []
-    for answer in @answers { @history.note_moves(answer.moved) }
-    @answers = []
+    @leftovers.append(replace(edit @answers, []))
+    @compare_leftovers()
     @report = Report {}
     actions = @ask_children()
   }
@@ -384,13 +375,34 @@ fn Collector.ask_children(edit self) -> List<Action> {
   actions
 }
 
-fn Collector.accept(edit self, child: Node, take answer: Report) -> List<Action> {
-  _ = @waiting.swap_remove(child)
-  @answers.push(answer)
-  if @waiting.is_empty() { @finish() } else { [] }
+fn Collector.receive(edit self, from: Node, sample: Size, take answer: Report) -> List<Action> {
+  if @awaits(from, sample) {
+    _ = @waiting.swap_remove(from)
+    @answers.push(answer)
+    if @waiting.is_empty() { return @finish() }
+  } else {
+    // No sample wants it, but it can still show a move. A comparison goes through the whole
+    // history, so it waits until there are as many of these as a sample has answers.
+    @leftovers.push(answer)
+    if @leftovers.size >= @children.size { @compare_leftovers() }
+  }
+
+  []
+}
+
+fn Collector.compare_leftovers(edit self) {
+  claim identical(self, Collector { ..old self, history: @history, leftovers: @leftovers })
+  claim @leftovers.is_empty() and identical(@history.samples, old @history.samples)
+  claim every stack: [Text], p: Int { @allows(stack, p) == (old self).allows(stack, p) }
+
+  if @leftovers.is_empty() { return }
+  merged = messages.combine(@leftovers)
+  @leftovers = []
+  @history.compare(merged.tree, merged.moved)
 }
 
 fn Collector.finish(edit self) -> List<Action> {
+  @compare_leftovers()
   merged = messages.combine(@answers)
   @answers = []
   @history.record(merged.tree, merged.moved)

@@ -46,7 +46,7 @@ test "a silent process is asked again, and then left out of this sample only" {
   expect collector.on_message(parent, :ask(2)).has(:send(:process(1), :ask(2)))
 }
 
-test "repeats, strangers and leftovers from an earlier sample are ignored" {
+test "repeats, strangers and leftovers from an earlier sample are left out of a sample" {
   var collector = asked_collector()
   _ = collector.on_message(:process(0), :stack(1, stack("old")))
   _ = collector.on_message(parent, :ask(2))
@@ -136,7 +136,7 @@ fn expect_move_reported(edit collector: Collector, sample: Size) {
   _ = collector.on_message(:collector(1), :report(sample, Report { tree: tree_of([:main]) }))
   report = report_in(collector.on_message(:collector(2), :report(sample, Report {})))
   expect report.tree == tree_of([:main]) and members(report.moved) == [0]
-  expect collector.history.still().processes.is_empty()
+  expect collector.findings().still().processes.is_empty()
 }
 
 test "a move that only a lower collector saw is passed on" {
@@ -159,6 +159,19 @@ test "a move counts even if the sample that it came in is never finished" {
   _ = collector.on_message(:collector(1), :report(2, Report { moved: set_of([0]) }))
   _ = collector.on_message(:operator, :ask(3))
   expect_move_reported(edit collector, 3)
+}
+
+test "a stack that comes after the last report still counts in the findings" {
+  var collector = asked_collector()
+  for sample in 1..=2 {
+    _ = collector.on_message(parent, :ask(sample))
+    for process in 0..2 {
+      _ = collector.on_message(:process(process), :stack(sample, stack("main")))
+    }
+  }
+
+  _ = collector.on_message(:process(1), :stack(1, stack("main solve")))
+  expect members(collector.findings().still().processes) == [0]
 }
 
 type Pair = Int where 0 <= it <= 1

@@ -34,8 +34,9 @@ pub fn combine(reports: [Report]) -> Report {
     }
   }
 
-  claim every p: Int {
-    result.moved.holds(p) == any report in reports { report.moved.holds(p) }
+  // A process has moved just when a report says so, or two of them give it different stacks.
+  claim every stack: [Text], p: Int {
+    motion.allows(result.tree, result.moved, stack, p) == all_allow(reports, stack, p)
   }
 
   if reports.is_empty() { return Report {} }
@@ -43,5 +44,6 @@ pub fn combine(reports: [Report]) -> Report {
 
   a = combine(reports[..reports.size / 2])
   b = combine(reports[reports.size / 2..])
-  Report { tree: a.tree.merge(b.tree), moved: a.moved.union(b.moved), lost: a.lost.union(b.lost) }
+  moved = a.moved.union(b.moved).union(a.tree.differing(b.tree))
+  Report { tree: a.tree.merge(b.tree), moved, lost: a.lost.union(b.lost) }
 }

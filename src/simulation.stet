@@ -107,10 +107,11 @@ pub fn run(plan: Plan, rng: random.Rng, stack_at: fn(Size, Size) -> Stack?) -> O
   }
 
   top = world.collectors[front_end] else panic("the front end never crashes")
+  findings = top.findings()
   Outcome {
     samples,
-    still: top.history.still(),
-    moved: top.history.moved,
+    still: findings.still(),
+    moved: findings.moved,
     lost,
     elapsed: world.network.now,
     sent: world.network.sent,

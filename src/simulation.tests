@@ -136,9 +136,10 @@ test "a move still counts when the stacks that show it never get to the top" {
   // Process 0 is at main in the first and third samples, and elsewhere in the second.
   var script = List<[Place?; 3]>.filled(8, [:main, :main, :main])
   script[0][1] = :solve
+  conditions = each(Conditions { max_delay: 500ms }, Conditions { loss: 60 })
   var seen_only_below = 0
   for seed in 0..300 {
-    outcome = run_script(script, 2, Conditions { max_delay: 500ms }, [], seed)
+    outcome = run_script(script, 2, conditions, [], seed)
     expect members(outcome.moved).all(process => process == 0)
     answers = outcome.samples.count(sample => not members(sample.missing).has(0))
     if answers < 2 and not outcome.moved.is_empty() { seen_only_below += 1 }
