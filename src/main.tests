@@ -129,6 +129,18 @@ test "a process isn't called stuck once a late stack has shown that it moved" wi
   })
 }
 
+// The top gets process 11's stack for all five samples, but no more than one of them in time.
+test "a stuck process isn't overlooked because its answers are late" with scenarios {
+  with_tool(() => {
+    expect sections("-n 16 --delay 800ms")[2..4].flat_map(section => section.lines()) == [
+      "Across the samples: 14 moved, 2 never moved.",
+      "Unusual groups that never moved (of up to 4 processes):",
+      "  1 process  [11]  main > time_step > exchange_halo > pack_buffer > pthread_mutex_lock",
+      "  1 process  [12]  main > time_step > exchange_halo > MPI_Waitall > futex_wait",
+    ]
+  })
+}
+
 // The job is large enough that a comma in a process's number would show.
 test "each printed range has the processes that the job put at that stack" with scenarios {
   kind = each(job.Kind.all)
