@@ -185,24 +185,27 @@ type Happening =
   | report_of(process: Pair, sample: Early, Place, says_it_moved: Bool)
   | ticks(Early)
 
-test "a report names just those heard at two stacks or said to have moved, whenever that was" (
+test "who moved and who never did follows from all that arrived, whenever it did" (
   happenings: List<Happening>,
 ) {
   var collector = Collector.new([:process(0), :collector(3)])
   var heard_at = List.filled(2, Set<Place>()), said_to_move = Set<Int>()
+  var heard_for = List.filled(2, Set<Early>())
   for happening in happenings {
     match happening {
       :asked(sample) => _ = collector.on_message(parent, :ask(sample))
       :stack_from(process, sample, place) => {
         heard_at[process].add(place)
+        heard_for[process].add(sample)
         _ = collector.on_message(:process(process), :stack(sample, stack(place.frames)))
       }
       :report_of(process, sample, place, says_it_moved) => {
         heard_at[process].add(place)
+        heard_for[process].add(sample)
         if says_it_moved { said_to_move.add(process) }
         tree = calls.of_stack(process, stack(place.frames))
-        moved = if says_it_moved { ranges.single(process) } else { ranges.empty() }
-        _ = collector.on_message(:collector(3), :report(sample, Report { tree, moved }))
+        named = if says_it_moved { ranges.single(process) } else { ranges.empty() }
+        _ = collector.on_message(:collector(3), :report(sample, Report { tree, moved: named }))
       }
       :ticks(count) => for _ in 0..3 * count {
         _ = collector.on_timer(collector.sample, eight_processes)
@@ -210,15 +213,23 @@ test "a report names just those heard at two stacks or said to have moved, whene
     }
   }
 
-  // Nobody answers in a last sample.
+  moved = helpers.numbers_where(2, p => heard_at[p].size > 1 or said_to_move.has(p))
+  findings = collector.findings()
+  expect members(findings.moved) == moved
+  for process in 0..2 {
+    is_still = heard_for[process].size >= 2 and not moved.has(process)
+    expect stacks_of(findings.still(), process)
+      == if is_still { heard_at[process].map(place => Text(place.frames)) } else { [] }
+  }
+
+  // The next report has the moves too, though nobody answers in that sample.
   _ = collector.on_message(parent, :ask(4))
   var actions = List<Action>()
   while actions is not [:send(_, :report(_, _))] {
     actions = collector.on_timer(4, eight_processes)
   }
 
-  expect members(report_in(actions).moved)
-    == helpers.numbers_where(2, p => heard_at[p].size > 1 or said_to_move.has(p))
+  expect members(report_in(actions).moved) == moved
 }
 
 // Runs the timer until the collector reports, and counts the asks that each node got on the way.
