@@ -21,11 +21,11 @@ SPEC.md is a short brief. These are the readings that the program takes, for the
 - A crash comes at a moment that the seed chooses. One that comes after the collector's last report isn't noticed, or listed.
 - Processes are numbered from 0. Collectors are numbered from 1, level by level from the top.
 - A move counts if any collector saw it and got word to the top, even if that sample's stack was lost on the way, or the word came late or from a collector that had been given up on.
-- A stack that comes too late for its sample is left out of it, and doesn't count as one of a process's two answers. It's still compared, so it can show a move.
+- A stack that comes too late for its sample leaves the process missing from that sample, but still counts as its answer when samples are compared. So a process can be stuck, or moving, and missing from every sample.
 - A group's size is of those known never to have moved. So when most answers are lost, what's left of a large group can look unusual. The count of those "not heard from twice" shows when to doubt it.
 - A shortened tree keeps the groups that have stuck processes first, and then the largest.
 - Unusual groups are listed smallest first, with ties going to the one that has the lowest process. Common groups are listed in just the opposite order.
-- At most five processes are picked: one from each unusual group, smallest first, then one that's missing from every sample, one from the largest common group, and one that moves. Each is the lowest-numbered of its kind that answered in the last sample, or else just the lowest.
+- At most five processes are picked: one from each unusual group, smallest first, then one that's missing from every sample, one from the largest common group, and one that moves. Each is the lowest-numbered of its kind that answered in the last sample, or else just the lowest. None is picked twice. The one that moves is chosen and counted among those that are in some sample.
 - Delays are whole milliseconds.
 - Counts on the command line go up to 2,147,483,647, as MPI's process numbers do, though memory runs out long before.
 - A bad option exits with 2, as does asking for more crashes than there are collectors. Finding stuck processes still exits with 0.

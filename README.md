@@ -77,8 +77,8 @@ anything is turned into text.
   stack that it really had in that sample. That it's listed at all, and not missing, is only tested.
 - Merging reports drops no process. A branch's ranges hold just the processes that end in it or
   below it.
-- A collector counts a process as never moved just when it's in at least two of that collector's
-  samples, every stack of it that arrived was the same, and no report said that it had moved.
+- A collector counts a process as never moved just when stacks of it have arrived for at least two
+  samples, in time or not, they're all the same, and no report has said that it moved.
 - Of each collector by itself, whatever messages reach it and in whatever order:
   - Every process in an answer that it was waiting for is in its report of that sample.
   - Each new report names as moved just the processes that it has had two different stacks of, or
@@ -90,7 +90,8 @@ anything is turned into text.
 - Every process that the top found never to have moved is listed under its own stack, and none
   that it knows to have moved is. Unusual groups are no larger than the square root of the job's
   size, and come smallest first. The others are larger, and come largest first.
-- There are at most five picks, and each is stuck, waiting, missing or moving as its reason says.
+- There are at most five picks, all different. Each is stuck, waiting, missing or moving as its
+  reason says.
 - A shortened tree has as many groups of each size, shown or hidden, as the whole tree has. Each
   group or fork that it shows has its own stack and just its own processes, and no process is in
   two of its groups.

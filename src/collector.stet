@@ -23,13 +23,15 @@ pub type Collector {
   waiting: Map<Node, Int> = Map(),  // the children yet to answer, and the asks that each ignored
   askers: List<Node> = [],
   answers: List<Report> = [],
-  leftovers: List<Report> = [],  // answers that no sample wants, until they're checked for moves
-  report: Report = Report {},    // the merged answers, once nobody is left to wait for
+  // for each sample, the answers that it didn't take, until they go into the history
+  leftovers: Map<Size, List<Report>> = Map(),
+  report: Report = Report {},  // the merged answers, once nobody is left to wait for
 }
 
 pub fn Collector.new(take children: List<Node>) -> Collector {
   require not children.is_empty()
   claim every stack: [Text], p: Int { result.allows(stack, p) }
+  claim every sample: Size, p: Int { not result.heard_besides(sample, p) }
 
   Collector { children }
 }
@@ -67,7 +69,7 @@ pub spec fn Collector.has_heard(self, p: Int) -> Bool {
 pub spec fn Collector.allows(self, stack: [Text], p: Int) -> Bool {
   @history.allows(stack, p)
     and messages.all_allow(@answers, stack, p)
-    and messages.all_allow(@leftovers, stack, p)
+    and every _, batch in @leftovers { messages.all_allow(batch, stack, p) }
 }
 
 // The same for one message, whichever sample it's about.
@@ -79,14 +81,29 @@ pub spec fn allows(from: Node, message: Message, stack: [Text], p: Int) -> Bool 
   }
 }
 
-pub spec fn Collector.has_finished_since(self, before: Collector) -> Bool {
-  @sample == before.sample and @waiting.is_empty() and not before.waiting.is_empty()
+// Whether the collector has had an answer from process `p` for some sample other than this one.
+pub spec fn Collector.heard_besides(self, sample: Size, p: Int) -> Bool {
+  @history.heard_besides(sample, p)
+    or (@sample != sample and messages.any_lists(@answers, p))
+    or any other, batch in @leftovers { other != sample and messages.any_lists(batch, p) }
 }
 
-// A sample goes into the history once, when it's finished, and its report has every known move.
-pub spec fn Collector.keeps_history_since(self, before: Collector) -> Bool {
-  if not @has_finished_since(before) { return identical(@history.samples, before.history.samples) }
-  @history.samples == before.history.samples + [@report.tree] and @is_right_about(@report.moved)
+// Whether the message is such an answer.
+pub spec fn answers_besides(from: Node, message: Message, sample: Size, p: Int) -> Bool {
+  match message {
+    :stack(about, _) => about != sample and from is :process(n) and n == p
+    :report(about, report) => about != sample and report.tree.processes.holds(p)
+    :ask(_) | :working(_) => false
+  }
+}
+
+pub spec fn Collector.has_same_evidence_as(self, before: Collector) -> Bool {
+  (every stack: [Text], p: Int { @allows(stack, p) == before.allows(stack, p) })
+    and every sample: Size, p: Int { @heard_besides(sample, p) == before.heard_besides(sample, p) }
+}
+
+pub spec fn Collector.has_finished_since(self, before: Collector) -> Bool {
+  @sample == before.sample and @waiting.is_empty() and not before.waiting.is_empty()
 }
 
 // Whether `moved` has just the processes that can't have stayed at any one stack.
@@ -156,7 +173,13 @@ pub fn Collector.on_message(edit self, from: Node, take message: Message) -> Lis
     @allows(stack, p) == ((old self).allows(stack, p) and allows(from, old message, stack, p))
   }
 
-  claim @keeps_history_since(old self)
+  // Every answer counts too, for the sample that it's about.
+  claim every sample: Size, p: Int {
+    @heard_besides(sample, p)
+      == ((old self).heard_besides(sample, p) or answers_besides(from, old message, sample, p))
+  }
+
+  claim if @has_finished_since(old self) { @is_right_about(@report.moved) }
 
   // A new sample is asked of every child, and a child is waited for until it answers.
   claim identical(@children, old @children)
@@ -202,8 +225,8 @@ pub fn Collector.on_timer(edit self, sample: Size, layout: Layout) -> List<Actio
 
   claim @vouches_for(result)
   claim every p: Int { @has_heard(p) == (old self).has_heard(p) }
-  claim every stack: [Text], p: Int { @allows(stack, p) == (old self).allows(stack, p) }
-  claim @keeps_history_since(old self)
+  claim @has_same_evidence_as(old self)
+  claim if @has_finished_since(old self) { @is_right_about(@report.moved) }
 
   // While a sample is unfinished, each tick either finishes it or asks again and sets the timer.
   claim if sample == @sample and not (old @waiting).is_empty() {
@@ -278,15 +301,15 @@ pub fn Collector.on_timer(edit self, sample: Size, layout: Layout) -> List<Actio
   if @waiting.is_empty() { @finish() } else { @ask_children() }
 }
 
-// The finished samples, compared with each other and with all else that the collector has heard.
+// The history of all that the collector has heard.
 pub fn Collector.findings(self) -> History {
-  claim identical(result.samples, @history.samples)
   claim every stack: [Text], p: Int { result.allows(stack, p) == @allows(stack, p) }
+  claim every sample: Size, p: Int { result.heard_besides(sample, p) == @heard_besides(sample, p) }
 
-  var history = @history
-  rest = messages.combine(@leftovers + @answers)
-  history.compare(rest.tree, rest.moved)
-  history
+  var settled = copy self
+  settled.abandon_answers()
+  settled.record_leftovers()
+  settled.history
 }
 
 // The silent collector may only be slow. That's safe, since no more of its stacks go into a sample,
@@ -331,11 +354,10 @@ fn Collector.answer_ask(edit self, asker: Node, sample: Size) -> List<Action> {
 
   var actions = List<Action>()
   if sample > @sample {
+    @abandon_answers()
     @sample = sample
     @waiting = Map.of(@children, child => (child, 0))
     @askers = []
-    @leftovers.append(replace(edit @answers, []))
-    @compare_leftovers()
     @report = Report {}
     actions = @ask_children()
   }
@@ -381,31 +403,58 @@ fn Collector.receive(edit self, from: Node, sample: Size, take answer: Report) -
     @answers.push(answer)
     if @waiting.is_empty() { return @finish() }
   } else {
-    // No sample wants it, but it can still show a move. A comparison goes through the whole
-    // history, so it waits until there are as many of these as a sample has answers.
-    @leftovers.push(answer)
-    if @leftovers.size >= @children.size { @compare_leftovers() }
+    // No sample wants it, but it still shows whether a process moved. Recording goes through the
+    // whole history, so it waits until there are as many of these as a sample has answers.
+    edit batch = @leftovers.get_or_insert(sample, [])
+    batch.push(answer)
+    if batch.size >= @children.size { @record_leftovers() }
   }
 
   []
 }
 
-fn Collector.compare_leftovers(edit self) {
+fn Collector.record_leftovers(edit self) {
   claim identical(self, Collector { ..old self, history: @history, leftovers: @leftovers })
-  claim @leftovers.is_empty() and identical(@history.samples, old @history.samples)
-  claim every stack: [Text], p: Int { @allows(stack, p) == (old self).allows(stack, p) }
+  claim @leftovers.is_empty() and @has_same_evidence_as(old self)
 
-  if @leftovers.is_empty() { return }
-  merged = messages.combine(@leftovers)
-  @leftovers = []
-  @history.compare(merged.tree, merged.moved)
+  for sample, batch in @leftovers {
+    invariant every stack: [Text], p: Int {
+      @history.allows(stack, p)
+        == ((old @history).allows(stack, p) and every done, reports in @leftovers {
+          _rest.has(done) or messages.all_allow(reports, stack, p)
+        })
+    }
+
+    invariant every other: Size, p: Int {
+      @history.heard_besides(other, p)
+        == ((old @history).heard_besides(other, p) or any done, reports in @leftovers {
+          not _rest.has(done) and done != other and messages.any_lists(reports, p)
+        })
+    }
+
+    merged = messages.combine(batch)
+    @history.record(sample, merged.tree, merged.moved)
+  }
+
+  @leftovers = Map()
+}
+
+// The answers to a sample that won't be finished still go into the history.
+fn Collector.abandon_answers(edit self) {
+  claim identical(self, Collector { ..old self, history: @history, answers: @answers })
+  claim @answers.is_empty() and @has_same_evidence_as(old self)
+
+  if @answers.is_empty() { return }
+  merged = messages.combine(@answers)
+  @answers = []
+  @history.record(@sample, merged.tree, merged.moved)
 }
 
 fn Collector.finish(edit self) -> List<Action> {
-  @compare_leftovers()
+  @record_leftovers()
   merged = messages.combine(@answers)
   @answers = []
-  @history.record(merged.tree, merged.moved)
+  @history.record(@sample, merged.tree, merged.moved)
   @lost = @lost.union(merged.lost)
   @report = Report { tree: merged.tree, moved: @history.moved, lost: @lost }
   @askers.map(asker => Action.send(asker, :report(@sample, @report)))

@@ -58,6 +58,12 @@ pub spec fn Pick.is_fair(self, unusual: [Group], common: [Group], outcome: Outco
   }
 }
 
+pub spec fn are_distinct(picks: [Pick]) -> Bool {
+  every i in 0..picks.size {
+    every j in 0..i { picks[j].process != picks[i].process }
+  }
+}
+
 pub fn diagnose(outcome: Outcome) -> Diagnosis {
   // Everyone who never moved is listed, under their own stack.
   claim every p: Int {
@@ -73,7 +79,7 @@ pub fn diagnose(outcome: Outcome) -> Diagnosis {
   }
 
   claim is_smallest_first(result.unusual) and is_largest_first(result.common)
-  claim result.picks.size <= 5
+  claim result.picks.size <= 5 and are_distinct(result.picks)
   claim every chosen in result.picks { chosen.is_fair(result.unusual, result.common, outcome) }
 
   // Nobody is sent to debug a process as stuck or waiting when it's known to have moved.
@@ -117,7 +123,7 @@ fn split_by_size(groups: [Group], limit: Int) -> (List<Group>, List<Group>) {
 
 fn choose_picks(unusual: [Group], common: [Group], outcome: Outcome, last: Sample) -> List<Pick> {
   proved require identical(outcome.samples.last(), some(last))
-  claim result.size <= max_picks
+  claim result.size <= max_picks and are_distinct(result)
   claim every chosen in result { chosen.is_fair(unusual, common, outcome) }
 
   var always_missing = last.missing
@@ -136,8 +142,17 @@ fn choose_picks(unusual: [Group], common: [Group], outcome: Outcome, last: Sampl
   if common.first() is some(largest) { reasons.push(:waiting(largest)) }
   reasons.push(:moving(outcome.moved.minus(always_missing)))
 
-  var picks = reasons.filter_map(reason => pick(reason, last.missing))
-  picks.truncate(max_picks)
+  // A process whose answers were all late can be both stuck and missing from every sample.
+  var picks = List<Pick>(), taken = ranges.empty()
+  for reason in reasons {
+    invariant are_distinct(picks) and every each in picks { taken.holds(each.process) }
+
+    if picks.size == max_picks { break }
+    chosen = pick(reason, taken, last.missing) else continue
+    taken = taken.union(ranges.single(chosen.process))
+    picks.push(chosen)
+  }
+
   picks
 }
 
@@ -149,12 +164,14 @@ pub fn Reason.processes(self) -> Ranges {
 }
 
 // Prefers a process that answered in the last sample, since a debugger can probably reach it.
-fn pick(reason: Reason, missing: Ranges) -> Pick? {
+fn pick(reason: Reason, taken: Ranges, missing: Ranges) -> Pick? {
   claim if result is some(chosen) {
-    reason.processes().holds(chosen.process) and identical(chosen.reason, reason)
+    reason.processes().holds(chosen.process)
+      and not taken.holds(chosen.process)
+      and identical(chosen.reason, reason)
   }
 
-  processes = reason.processes()
+  processes = reason.processes().minus(taken)
   process = try (processes.minus(missing).lowest() else processes.lowest())
   Pick { process, reason }
 }

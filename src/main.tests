@@ -141,6 +141,16 @@ test "a stuck process isn't overlooked because its answers are late" with scenar
   })
 }
 
+test "a process that's both stuck and missing from every sample is picked once" with scenarios {
+  with_tool(() => {
+    expect sections("-n 16 --job deadlock --delay 1500ms --seed 21")[5].lines()[1..] == [
+      "  0: stuck in MPI_Ssend > futex_wait (one of 2)",
+      "  1: missing from every sample (one of 11)",
+      "  2: waiting in MPI_Allreduce > futex_wait (one of 14)",
+    ]
+  })
+}
+
 // The job is large enough that a comma in a process's number would show.
 test "each printed range has the processes that the job put at that stack" with scenarios {
   kind = each(job.Kind.all)

@@ -21,6 +21,10 @@ pub spec fn all_allow(reports: [Report], stack: [Text], p: Int) -> Bool {
   every report in reports { motion.allows(report.tree, report.moved, stack, p) }
 }
 
+pub spec fn any_lists(reports: [Report], p: Int) -> Bool {
+  any report in reports { report.tree.processes.holds(p) }
+}
+
 // Merges by halves, so that a collector with thousands of children doesn't take quadratic time.
 pub fn combine(reports: [Report]) -> Report {
   // No process is dropped, and none gets a stack that it wasn't reported with.

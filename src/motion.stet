@@ -5,25 +5,22 @@ import ./ranges { Ranges }
 pub type History {
   pub readonly stacks: CallTree = calls.empty(),  // a stack of each process that has given any
   pub readonly moved: Ranges = ranges.empty(),
-  answered: Ranges = ranges.empty(),  // those that are in a sample
-  repeated: Ranges = ranges.empty(),  // those that are in at least two
-  pub readonly samples: ProofOnly<List<CallTree>> = proof_only([]),
+  newcomers: Map<Size, Ranges> = Map(),  // for each sample, those whose first answer was for it
+  repeated: Ranges = ranges.empty(),     // those that have answered for another sample too
 }
-  claim every p: Int { @answered.holds(p) == (answers(@samples, p) >= 1) }
-  claim every p: Int { @repeated.holds(p) == (answers(@samples, p) >= 2) }
   claim every p: Int {
-    if @answered.holds(p) { @stacks.processes.holds(p) }
+    @stacks.processes.holds(p) == any _, set in @newcomers { set.holds(p) }
   }
-  // A process that isn't marked as moved has only ever given one stack.
-  claim every sample in @samples {
-    every stack: [Text], p: Int {
-      if sample.ends_at(stack, p) and not @moved.holds(p) { @stacks.ends_at(stack, p) }
+  claim every a, first in @newcomers {
+    every b, second in @newcomers {
+      every p: Int {
+        if first.holds(p) and second.holds(p) { a == b }
+      }
     }
   }
-
-pub spec fn answers(samples: [CallTree], p: Int) -> Int {
-  samples.count(sample => sample.processes.holds(p))
-}
+  claim every p: Int {
+    if @repeated.holds(p) { @stacks.processes.holds(p) }
+  }
 
 // Whether, for all that these stacks and moves show, process `p` may always have been at `stack`.
 pub spec fn allows(tree: CallTree, moved: Ranges, stack: [Text], p: Int) -> Bool {
@@ -34,56 +31,56 @@ pub spec fn History.allows(self, stack: [Text], p: Int) -> Bool {
   allows(@stacks, @moved, stack, p)
 }
 
+// Whether process `p` has answered for some sample other than this one.
+pub spec fn History.heard_besides(self, sample: Size, p: Int) -> Bool {
+  @repeated.holds(p)
+    or (@stacks.processes.holds(p) and not (@newcomers.get(sample) is some(set) and set.holds(p)))
+}
+
 pub fn History.new() -> History {
-  claim result.samples.size == 0
   claim every stack: [Text], p: Int { result.allows(stack, p) }
+  claim every sample: Size, p: Int { not result.heard_besides(sample, p) }
 
   History {}
 }
 
-// Looks for moves in stacks that needn't belong to any finished sample. `moved_below` is what the
-// collectors further down have seen move, which they may know from stacks that never got this far.
-pub fn History.compare(edit self, tree: CallTree, moved_below: Ranges) {
-  claim identical(@samples, old @samples)
+// Adds stacks from a sample. They may come in any order, in parts, or more than once.
+// `moved_below` is what the collectors further down have seen move, which they may know from stacks
+// that never got this far.
+pub fn History.record(edit self, sample: Size, tree: CallTree, moved_below: Ranges) {
   claim every stack: [Text], p: Int {
     @allows(stack, p) == ((old self).allows(stack, p) and allows(tree, moved_below, stack, p))
   }
 
-  claim every p: Int {
-    if tree.processes.holds(p) { @stacks.processes.holds(p) }
+  claim every other: Size, p: Int {
+    @heard_besides(other, p)
+      == ((old self).heard_besides(other, p) or (sample != other and tree.processes.holds(p)))
   }
 
+  earlier = @newcomers.get(sample) else ranges.empty()
+  fresh = tree.processes.minus(@stacks.processes)
+  @repeated = @repeated.union(tree.processes.minus(fresh).minus(earlier))
   @moved = @moved.union(moved_below).union(@stacks.differing(tree))
   @stacks = tree.merge(@stacks)
+  if not fresh.is_empty() { @newcomers[sample] = earlier.union(fresh) }
 }
 
-// Compares a finished sample, and counts it as an answer from each of its processes.
-pub fn History.record(edit self, sample: CallTree, moved_below: Ranges) {
-  claim @samples == old @samples + [sample]
-  claim every stack: [Text], p: Int {
-    @allows(stack, p) == ((old self).allows(stack, p) and allows(sample, moved_below, stack, p))
-  }
-
-  @compare(sample, moved_below)
-  @repeated = @repeated.union(@answered.intersection(sample.processes))
-  @answered = @answered.union(sample.processes)
-  @samples = proof_only(@samples + [sample])
-}
-
-// The stacks of the processes that answered at least twice, and never moved.
+// The stacks of the processes that answered for at least two samples, and never moved.
 pub fn History.still(self) -> CallTree {
   claim every p: Int {
-    result.processes.holds(p) == (answers(@samples, p) >= 2 and not @moved.holds(p))
+    if result.processes.holds(p) { not @moved.holds(p) }
   }
 
+  // It takes answers for two samples to have one besides any that you name.
   claim every stack: [Text], p: Int {
-    result.ends_at(stack, p) == (answers(@samples, p) >= 2 and @allows(stack, p))
+    result.ends_at(stack, p)
+      == (@allows(stack, p) and every sample: Size { @heard_besides(sample, p) })
   }
 
-  // Whatever stack such a process gave in any sample is the one that it's listed under.
-  claim every sample in @samples {
-    every stack: [Text], p: Int {
-      if result.processes.holds(p) and sample.ends_at(stack, p) { result.ends_at(stack, p) }
+  prove every p: Int { @stacks.processes.holds(p) or not @heard_besides(0, p) }
+  prove every sample, set in @newcomers {
+    every p: Int {
+      if set.holds(p) { @heard_besides(sample, p) == @repeated.holds(p) }
     }
   }
 

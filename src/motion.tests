@@ -2,7 +2,7 @@ import ./helpers { Place, members, set_of, stacks_of, tree_of }
 
 fn history_of(samples: [List<Place?>]) -> History {
   var history = History.new()
-  for sample in samples { history.record(tree_of(sample), ranges.empty()) }
+  for index, sample in samples { history.record(index + 1, tree_of(sample), ranges.empty()) }
   history
 }
 
@@ -31,6 +31,13 @@ test "samples are compared across one that a process missed" {
 
 test "a move that only a lower collector saw still counts" {
   var history = history_of([[:solve, :solve]])
-  history.record(tree_of([:solve, :solve]), set_of([0]))
+  history.record(2, tree_of([:solve, :solve]), set_of([0]))
+  expect members(history.still().processes) == [1]
+}
+
+test "an answer that's recorded twice is still only one answer" {
+  var history = history_of([[:solve, none]])
+  history.record(2, tree_of([none, :solve]), ranges.empty())
+  history.record(1, tree_of([:solve, :solve]), ranges.empty())
   expect members(history.still().processes) == [1]
 }

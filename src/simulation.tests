@@ -86,7 +86,13 @@ test "whatever is lost or late, each process is at its own stack or missing" (
 
     answered = places.filter_map(place => place)
     is_called_still = members(outcome.still.processes).has(process)
-    if is_called_still { expect is_still(arrived) }
+    if is_called_still {
+      // Its two answers may have been too late for their samples.
+      [listed] = stacks_of(outcome.still, process) else panic("expected one stack")
+      expect answered.count(place => place.frames == listed) >= 2
+      expect arrived.all(place => place.frames == listed)
+    }
+
     if is_still(answered) and is_still(arrived) { expect is_called_still }
     if members(outcome.moved).has(process) { expect answered.size >= 2 and not is_still(answered) }
     if has_moved(arrived) { expect members(outcome.moved).has(process) }
