@@ -261,6 +261,7 @@ pub fn Collector.on_timer(edit self, sample: Size, layout: Layout) -> List<Actio
 
   if sample != @sample or @waiting.is_empty() { return [] }
 
+  @drop_silent_collectors()
   awaited = @waiting.keys()
   for at, child in awaited {
     invariant identical(@history, old @history) and identical(@answers, old @answers)
@@ -290,7 +291,13 @@ pub fn Collector.on_timer(edit self, sample: Size, layout: Layout) -> List<Actio
 
     invariant every each in old @children {
       @children.has(each)
-        or (each is :collector(_) and (old @waiting).has(each) and not @waiting.has(each))
+        or (each is :collector(_)
+          and (old @waiting).has(each)
+          and if awaited[..at].has(each) {
+            not @waiting.has(each)
+          } else {
+            @waiting[each] >= patience
+          })
     }
 
     if @waiting[child] < patience { continue }
@@ -312,28 +319,41 @@ pub fn Collector.findings(self) -> History {
   settled.history
 }
 
+// The child's number, if it's a collector that has ignored too many asks.
+fn silent_collector(child: Node, waiting: Map<Node, Int>) -> Size? {
+  :collector(number) = child else return none
+  if (try waiting.get(child)) >= patience { number } else { none }
+}
+
+// Thousands of collectors may fall silent in one tick, so they all go in one pass.
+fn Collector.drop_silent_collectors(edit self) {
+  claim identical(self, Collector { ..old self, lost: @lost, children: @children })
+  claim every child: Node {
+    @children.has(child)
+      == ((old @children).has(child) and silent_collector(child, @waiting) is none)
+  }
+
+  silent = @waiting.keys().filter_map(child => silent_collector(child, @waiting))
+  if silent.is_empty() { return }
+  @lost = @lost.union(ranges.of_numbers(silent))
+  @children.retain(child => silent_collector(child, @waiting) is none)
+}
+
 // The silent collector may only be slow. That's safe, since no more of its stacks go into a sample,
 // and its children answer anyone who asks. If some of them have crashed too, they're adopted in
 // turn.
 fn Collector.adopt_children_of(edit self, silent: Size, layout: Layout) {
-  claim identical(self, Collector {
-    ..old self,
-    lost: @lost,
-    children: @children,
-    waiting: @waiting,
-  })
+  claim identical(self, Collector { ..old self, children: @children, waiting: @waiting })
 
   claim every node: Node {
     if layout.children(silent).has(node) {
       @children.has(node) and @waiting.get(node) == 0
     } else {
-      @children.has(node) == ((old @children).has(node) and node != :collector(silent))
+      @children.has(node) == (old @children).has(node)
         and @waiting.get(node) == (old @waiting).get(node)
     }
   }
 
-  @lost = @lost.union(ranges.single(silent))
-  @children.retain(child => child != :collector(silent))
   orphans = layout.children(silent)
   for at, orphan in orphans {
     invariant every node: Node {

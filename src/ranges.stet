@@ -37,6 +37,17 @@ pub fn single(number: Size) -> Ranges {
   of_span(Span { from: number, to: number + 1 })
 }
 
+// Unites by halves, since adding the numbers one by one would take quadratic time.
+pub fn of_numbers(numbers: [Size]) -> Ranges {
+  claim every n: Int {
+    result.holds(n) == any number in numbers { number == n }
+  }
+
+  if numbers.is_empty() { return empty() }
+  if numbers.size == 1 { return single(numbers[0]) }
+  of_numbers(numbers[..numbers.size / 2]).union(of_numbers(numbers[numbers.size / 2..]))
+}
+
 pub fn Ranges.is_empty(self) -> Bool {
   claim result == every n: Int { not @holds(n) }
 
