@@ -194,6 +194,17 @@ pub fn Collector.on_message(edit self, from: Node, take message: Message) -> Lis
       or (child == from and is_answer(old message, @sample))
   }
 
+  // No message counts against a child, and only its own word that it's working clears its count.
+  claim if @sample == old @sample {
+    every child, ignored in @waiting {
+      if child == from and old message is :working(about) and about == @sample {
+        ignored == 0
+      } else {
+        (old @waiting).get(child) == ignored
+      }
+    }
+  }
+
   // Whoever asks gets the report: at once if it's ready, or else as soon as it is.
   claim if old message is :ask(asked) and asked == @sample {
     @askers.has(from) and reports_to(result, from) == @waiting.is_empty()
@@ -235,9 +246,11 @@ pub fn Collector.on_timer(edit self, sample: Size, layout: Layout) -> List<Actio
 
   claim identical(@askers, old @askers)
 
-  // A child is only given up on once it has ignored `patience` asks.
+  // A child is only given up on once it has ignored `patience` asks, and a tick adds at most one.
   claim every child, ignored in old @waiting {
-    if ignored < patience { @waiting.has(child) }
+    if ignored < patience {
+      @waiting.get(child) is some(now) and now <= max(ignored, 0) + 1
+    }
   }
 
   // Each tick counts against every child. Only an adoption can start a count again.
@@ -268,7 +281,7 @@ pub fn Collector.on_timer(edit self, sample: Size, layout: Layout) -> List<Actio
     invariant identical(@leftovers, old @leftovers)
     invariant every each in awaited[at..] { @waiting.has(each) }
     invariant every each, ignored in old @waiting {
-      if ignored < patience { @waiting.get(each) is some(now) and now < patience }
+      if ignored < patience { @waiting.get(each) is some(now) and now <= max(ignored, 0) }
     }
 
     invariant if not (old self).has_silent_collector() {
