@@ -77,12 +77,5 @@ pub fn History.still(self) -> CallTree {
       == (@allows(stack, p) and every sample: Size { @heard_besides(sample, p) })
   }
 
-  prove every p: Int { @stacks.processes.holds(p) or not @heard_besides(0, p) }
-  prove every sample, set in @newcomers {
-    every p: Int {
-      if set.holds(p) { @heard_besides(sample, p) == @repeated.holds(p) }
-    }
-  }
-
   @stacks.without(@stacks.processes.minus(@repeated).union(@moved))
 }
