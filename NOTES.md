@@ -2,10 +2,12 @@
 
 ## Open questions
 SPEC.md is a short brief. These are the readings that the program takes, for the owner to confirm.
-- **What is "never moved"?** A process that answered in at least two samples, with the same stack every time. One answer shows nothing either way. Only stacks are compared, so a busy process that happens to be caught in the same place each time counts too.
-- **What is "unusual"?** A group of never-moved processes with one stack, which is no larger than the square root of the job's size: 64 of 4,096. Larger groups are taken to be waiting for the others.
+- **What is "never moved"?** A process that answered in at least two samples, with the same stack every time. One answer shows nothing either way. Only stacks are compared, so a busy process that happens to be caught in the same place each time counts too. Lost messages make that likely: `--samples 6 --loss 60` calls nine moving processes stuck. Asking for answers in most of the samples would cut that, and overlook more that are really stuck.
+- **Should a process that moves and then hangs be called stuck?** It isn't: one move makes it "still moving" for good. None of the made-up jobs does that. The other way is to compare only the last few samples.
+- **What is "unusual"?** A group of never-moved processes with one stack, which is no larger than the square root of the job's size: 64 of 4,096. Larger groups are taken to be waiting for the others. That can blame the wrong ones, in a tiny job or when most answers are lost: `--job deadlock -n 3` calls the bystander stuck and the deadlocked pair waiting, and `--job deadlock --loss 94` calls 22 bystanders stuck. The limit could follow the number that were heard from twice.
 - **What is a hidden group's "size"?** Each hidden group's own size is given, and not just their total.
 - **Can the top of the tree crash?** The top is the command itself, and doesn't. Any collector can.
+- **Should a crash that nobody noticed be printed?** It isn't, so `--crash 200` leaves no trace for about one seed in ten.
 
 ## Rules that must always hold
 1. In each sample, every process appears at exactly one stack ending, or in the missing list.
@@ -16,6 +18,7 @@ SPEC.md is a short brief. These are the readings that the program takes, for the
 6. Every sample ends, whatever crashes and whatever the network loses.
 
 ## Other rules
+- Rule 4 is about what reaches the top. A lower collector passes up who moved, but not who answered twice, and what it knows is lost if its reports are.
 - Rule 5 needs messages to get through. If eight asks in a row go unanswered, through loss or delay, the process is missing from that sample. It's asked again in the next.
 - A slow collector can't be told from a crashed one, so its children are adopted too. Adoption lasts for the rest of the run, and a crashed collector doesn't restart.
 - A crash comes at a moment that the seed chooses. One that comes after the collector's last report isn't noticed, or listed.

@@ -53,7 +53,9 @@ tmp/main --help
 ```
 
 The same options give the same run, and `--seed` gives another. 4,096 processes take under a tenth
-of a second, 100,000 about 3 seconds, and a million about 45 seconds and 850 MB.
+of a second, 100,000 about 3 seconds, and a million about 45 seconds and 850 MB. A slow
+network costs more, since every repeated answer is compared: `--delay 1s` takes 15 to 20 times as
+long.
 
 ## How it works
 A collector that's asked for a sample asks its children, and asks again every 50 ms. A child
@@ -80,12 +82,13 @@ anything is turned into text.
 - A collector counts a process as never moved just when stacks of it have arrived for at least two
   samples, in time or not, they're all the same, and no report has said that it moved.
 - Of each collector by itself, whatever messages reach it and in whatever order:
-  - Every process in an answer that it was waiting for is in its report of that sample.
+  - Every process in an answer that it was waiting for is in its report of that sample, unless
+    a newer sample is asked for before there's a report.
   - Each new report names as moved just the processes that it has had two different stacks of, or
     was told had moved, however late the word came.
-  - It asks every child, and keeps asking. Within a sample, it only gives up on one whose count of
-    ignored asks has run out. If that's a collector, it adopts the children that the layout names,
-    into the same sample.
+  - It asks every child, and keeps asking. Within a sample, it only gives up on one that has
+    ignored too many asks in a row. If that's a collector, it adopts the children that the layout
+    names, into the same sample.
   - When it finishes a sample, it sends the report to everyone who asked.
 - Every process that the top found never to have moved is listed under its own stack, and none
   that it knows to have moved is. Unusual groups are no larger than the square root of the job's
@@ -100,10 +103,10 @@ anything is turned into text.
 report is for the sample that was asked for.
 
 **Only tested,** mostly on generated jobs, crashes, losses and delays:
-- The collectors together get the answers to the top, along with who moved, and the findings come
-  from comparing the samples that are printed. With no loss and delays under 200 ms, crashes cost
-  no process at all.
-- Every sample ends.
+- The collectors together get the answers to the top, along with who moved, and the findings that
+  are printed are the top's. With no loss and delays under 200 ms, crashes cost no process at all.
+- Every sample ends, and adopting stays quick in a large job.
+- The numbers in "How it works", and which collectors are listed as adopted from.
 - The layout has every process below the front end once.
 - Which processes are picked, which groups a shortened tree keeps, and which fork a hidden size
   hangs from.
