@@ -214,3 +214,15 @@ test "the overview counts lost messages, and names the collectors that crashed" 
       == "Adopted the children of 6 collectors that stopped answering  [1-6]"
   })
 }
+
+fn check_output(arguments: Str, expected: Str) {
+  with_tool(() => {
+    expect run_command(arguments) == CommandResult { stdout: expected }
+  })
+}
+
+const few_heard_output: Str = embed "../test/few_heard.out"
+
+test "a crowd isn't unusual just because few of it were heard from" with scenarios {
+  check_output("--job deadlock --loss 94", few_heard_output)
+}
