@@ -26,6 +26,15 @@ pub fn unusual_limit(process_count: Size) -> Int {
 
 pub spec fn size_of(group: Group) -> Int { group.processes.exact_count() }
 
+// How many processes are known either to have moved or never to have moved.
+pub spec fn compared_count(outcome: Outcome) -> Int {
+  outcome.moved.exact_count() + outcome.still.processes.exact_count()
+}
+
+pub spec fn is_rare(group: Group, outcome: Outcome) -> Bool {
+  size_of(group) <= 1 or size_of(group) * size_of(group) <= compared_count(outcome)
+}
+
 // Whether each group has just the processes that end at its stack in the tree.
 pub spec fn are_true_to(groups: [Group], tree: CallTree) -> Bool {
   every group in groups {
@@ -72,10 +81,12 @@ pub fn diagnose(outcome: Outcome) -> Diagnosis {
   }
 
   claim are_true_to(result.unusual, outcome.still) and are_true_to(result.common, outcome.still)
-  claim if outcome.samples.last() is some(last) {
-    limit = unusual_limit(last.process_count)
-    (every group in result.unusual { size_of(group) <= limit })
-      and (every group in result.common { size_of(group) > limit })
+  claim every group in result.unusual { is_rare(group, outcome) }
+  claim every group in result.common { not is_rare(group, outcome) }
+
+  // However many answers are lost, a crowd that's most of those who were compared isn't blamed.
+  claim every group in result.unusual {
+    size_of(group) <= 1 or 2 * size_of(group) <= compared_count(outcome)
   }
 
   claim is_smallest_first(result.unusual) and is_largest_first(result.common)

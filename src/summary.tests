@@ -40,8 +40,15 @@ fn still_groups(lives: [Life]) -> List<StillGroup> {
   groups.sorted_by(group => (group.members.size, group.members[0]))
 }
 
+fn limit_of(lives: [Life]) -> Int {
+  heard_twice = lives.count(life => answers_of(life).size >= 2)
+  var limit = 1
+  while (limit + 1) * (limit + 1) <= heard_twice { limit += 1 }
+  limit
+}
+
 fn unusual_groups(lives: [Life]) -> List<StillGroup> {
-  still_groups(lives).filter(group => group.members.size * group.members.size <= lives.size)
+  still_groups(lives).filter(group => group.members.size <= limit_of(lives))
 }
 
 fn common_groups(lives: [Life]) -> List<StillGroup> {
@@ -115,7 +122,7 @@ fn check_findings(lives: [Life], max_groups: Few) {
     == "Across the samples: {movers(lives).size} moved, {still} never moved{rest}."
 
   unusual = sections.remove(0)
-  limit = numbers_where(lives.size + 1, n => n * n <= lives.size).size - 1
+  limit = limit_of(lives)
   heading = "Unusual groups that never moved (of up to {limit.with_noun("process", "processes")}):"
   expect unusual.lines()[0]
     == if unusual_groups(lives).is_empty() { "{heading} none" } else { heading }
