@@ -4,7 +4,6 @@
 SPEC.md is a short brief. These are the readings that the program takes, for the owner to confirm.
 - **What is "never moved"?** A process that answered in at least two samples, with the same stack every time. One answer shows nothing either way. Only stacks are compared, so a busy process that happens to be caught in the same place each time counts too. Lost messages make that likely: `--samples 6 --loss 60` calls nine moving processes stuck. Asking for answers in most of the samples would cut that, and overlook more that are really stuck.
 - **Should a process that moves and then hangs be called stuck?** It isn't: one move makes it "still moving" for good. None of the made-up jobs does that. The other way is to compare only the last few samples.
-- **What is "unusual"?** A group of never-moved processes with one stack, which is no larger than the square root of the job's size: 64 of 4,096. Larger groups are taken to be waiting for the others. That can blame the wrong ones, in a tiny job or when most answers are lost: `--job deadlock -n 3` calls the bystander stuck and the deadlocked pair waiting, and `--job deadlock --loss 94` calls 22 bystanders stuck. The limit could follow the number that were heard from twice.
 - **What is a hidden group's "size"?** Each hidden group's own size is given, and not just their total.
 - **Can the top of the tree crash?** The top is the command itself, and doesn't. Any collector can.
 - **Should a crash that nobody noticed be printed?** It isn't, so `--crash 200` leaves no trace for about one seed in ten.
@@ -25,7 +24,7 @@ SPEC.md is a short brief. These are the readings that the program takes, for the
 - Processes are numbered from 0. Collectors are numbered from 1, level by level from the top.
 - A move counts if any collector saw it and got word to the top, even if that sample's stack was lost on the way, or the word came late or from a collector that had been given up on.
 - A stack that comes too late for its sample leaves the process missing from that sample, but still counts as its answer when samples are compared. So a process can be stuck, or moving, and missing from every sample.
-- A group's size is of those known never to have moved. So when most answers are lost, what's left of a large group can look unusual. The count of those "not heard from twice" shows when to doubt it.
+- A group's size is of those known never to have moved.
 - A shortened tree keeps the groups that have stuck processes first, and then the largest.
 - Unusual groups are listed smallest first, with ties going to the one that has the lowest process. Common groups are listed in just the opposite order.
 - At most five processes are picked: one from each unusual group, smallest first, then one that's missing from every sample, one from the largest common group, and one that moves. Each is the lowest-numbered of its kind that answered in the last sample, or else just the lowest. None is picked twice. The one that moves is chosen and counted among those that are in some sample.

@@ -62,6 +62,10 @@ A collector that's asked for a sample asks its children, and asks again every 50
 collector replies that it's working until it has its report. After eight asks in a row with no
 reply, a process is left out of that sample, and a collector's children are adopted by the asker.
 
+A group that never moved is *unusual* if its size is within the *limit*: the square root, rounded
+down, of those that moved plus those that never moved, and at least 1. A larger one is *common*,
+and is taken to be waiting for the others.
+
 | In src/ | |
 |-|-|
 | collector, messages, layout | the rules that each node follows, and the shape of the tree |
@@ -91,8 +95,8 @@ anything is turned into text.
     names, into the same sample.
   - When it finishes a sample, it sends the report to everyone who asked.
 - Every process that the top found never to have moved is listed under its own stack, and none
-  that it knows to have moved is. Unusual groups are no larger than the square root of the job's
-  size, and come smallest first. The others are larger, and come largest first.
+  that it knows to have moved is. Unusual groups are within the limit, and come smallest first. The
+  others are larger, and come largest first.
 - There are at most five picks, all different. Each is stuck, waiting, missing or moving as its
   reason says.
 - A shortened tree has as many groups of each size, shown or hidden, as the whole tree has. Each

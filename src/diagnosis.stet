@@ -17,11 +17,14 @@ pub data Diagnosis {
 }
 
 // The size of the largest group that's unusual. A share of the job would be either less than one
-// process of a small job, or a crowd in a large one.
-pub fn unusual_limit(process_count: Size) -> Int {
-  claim result >= 0 and result * result <= process_count < (result + 1) * (result + 1)
+// process of a small job, or a crowd in a large one. Those that weren't heard from twice can't be
+// in any group, so they don't count.
+pub fn unusual_limit(outcome: Outcome) -> Int {
+  claim result >= 1
+  claim result * result <= max(compared_count(outcome), 1) < (result + 1) * (result + 1)
 
-  process_count.isqrt()
+  compared = outcome.moved.count() + outcome.still.processes.count()
+  max(compared.isqrt(), 1)
 }
 
 pub spec fn size_of(group: Group) -> Int { group.processes.exact_count() }
@@ -99,8 +102,7 @@ pub fn diagnose(outcome: Outcome) -> Diagnosis {
   }
 
   last = outcome.samples.last() else panic("a run has at least one sample")
-  limit = unusual_limit(last.process_count)
-  (unusual, common) = split_by_size(groups_by_size(outcome.still), limit)
+  (unusual, common) = split_by_size(groups_by_size(outcome.still), unusual_limit(outcome))
   Diagnosis { unusual, common, picks: choose_picks(unusual, common, outcome, last) }
 }
 

@@ -4,7 +4,7 @@ import ./helpers { stack }
 import ./layout { Layout }
 import ./simulation { Plan }
 
-// Diagnoses three samples of 25 processes, where a group of up to five is unusual.
+// Diagnoses three samples of 25 processes, where a group of up to five is unusual if all answer.
 fn diagnose_job(stack_at: fn(Size, Size) -> Stack?) -> Diagnosis {
   diagnose(
     simulation.run(Plan { layout: Layout.new(25, 4), sample_count: 3 }, random.new(1), stack_at)
@@ -16,18 +16,19 @@ fn labels(groups: [Group]) -> List<Text> { groups.map(group => group.processes.l
 fn picked(diagnosis: Diagnosis) -> List<Int> { diagnosis.picks.map(each => Int(each.process)) }
 
 test "small groups are unusual, and are picked before the rest" {
+  // One process is silent, so the limit is four.
   diagnosis = diagnose_job((process, sample) => match process {
-    0..=5 => stack("barrier")
-    6..=10 => stack("read")
-    11 => stack("lock")
-    12 => none
+    0..=4 => stack("barrier")
+    5..=8 => stack("read")
+    9 => stack("lock")
+    10 => none
     else => stack("step_{sample}")
   })
 
-  expect labels(diagnosis.unusual) == ["11", "6-10"]
-  expect labels(diagnosis.common) == ["0-5"]
-  expect diagnosis.suspects().label(9) == "6-11"
-  expect picked(diagnosis) == [11, 6, 12, 0, 13]
+  expect labels(diagnosis.unusual) == ["9", "5-8"]
+  expect labels(diagnosis.common) == ["0-4"]
+  expect diagnosis.suspects().label(9) == "5-9"
+  expect picked(diagnosis) == [9, 5, 10, 0, 11]
 }
 
 test "a stuck process is singled out even where others pass through" {

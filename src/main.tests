@@ -58,7 +58,7 @@ test "nobody is called stuck in a healthy job, or after one sample" with scenari
     ]
     expect sections("-n 64 --samples 1")[2..] == [
       "Across the samples: 0 moved, 0 never moved, 64 not heard from twice.",
-      "Unusual groups that never moved (of up to 8 processes): none",
+      "Unusual groups that never moved (of up to 1 process): none",
     ]
   })
 }
@@ -102,7 +102,7 @@ test "a job that never answers is all missing" with scenarios {
     expect sections("-n 20 {trouble}")[1..] == [
       "Sample 5: 0 reported, 20 missing  [0-19]",
       "Across the samples: 0 moved, 0 never moved, 20 not heard from twice.",
-      "Unusual groups that never moved (of up to 4 processes): none",
+      "Unusual groups that never moved (of up to 1 process): none",
       "Processes to debug:\n  0: missing from every sample (one of 20)",
     ]
   })
@@ -225,4 +225,10 @@ const few_heard_output: Str = embed "../test/few_heard.out"
 
 test "a crowd isn't unusual just because few of it were heard from" with scenarios {
   check_output("--job deadlock --loss 94", few_heard_output)
+}
+
+const one_sample_output: Str = embed "../test/one_sample.out"
+
+test "the limit is 1 when nobody was heard from twice" with scenarios {
+  check_output("-n 16 --samples 1", one_sample_output)
 }

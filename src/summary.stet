@@ -17,7 +17,7 @@ pub fn write(plan: Plan, outcome: Outcome, room: Room, draws_every_sample: Bool)
   }
 
   sections.push(movement(plan, outcome))
-  sections.push(unusual_section(plan, found, room))
+  sections.push(unusual_section(outcome, found, room))
   if not found.common.is_empty() {
     sections.push("Never moved, but too common to be unusual:\n{group_lines(found.common, room)}")
   }
@@ -65,8 +65,8 @@ fn movement(plan: Plan, outcome: Outcome) -> Text {
   "Across the samples: {moved.with_commas()} moved, {still.with_commas()} never moved{rest}.\n"
 }
 
-fn unusual_section(plan: Plan, found: Diagnosis, room: Room) -> Text {
-  limit = diagnosis.unusual_limit(plan.layout.process_count)
+fn unusual_section(outcome: Outcome, found: Diagnosis, room: Room) -> Text {
+  limit = diagnosis.unusual_limit(outcome)
   heading = "Unusual groups that never moved (of up to {processes(limit)}):"
   if found.unusual.is_empty() {
     "{heading} none\n"

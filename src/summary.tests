@@ -142,7 +142,7 @@ test "the findings are those of a plain model" (crowds: Crowds, max_groups: Few)
   check_findings(lives_of(crowds), max_groups)
 }
 
-// 36 processes, so that a group of seven is common.
+// 36 processes are heard from twice, so that a group of seven is common.
 const mixed_job: List<Crowd> = [
   Crowd { habit: :stays(:exit), size: 7 },
   Crowd { habit: :stays(:solve), size: 3 },
@@ -153,14 +153,14 @@ const mixed_job: List<Crowd> = [
   Crowd { habit: :stays(:helper), size: 1 },
   Crowd { habit: :stays(:main), size: 6 },
   Crowd { habit: :is_silent, size: 1 },
-  Crowd { habit: :follows([:main, :solve, :main]), size: 1 },
+  Crowd { habit: :follows([:main, :solve, :main]), size: 2 },
 ]
 
 test "findings with every kind of line" {
   lives = lives_of(mixed_job)
   check_findings(lives, each(1, 2, 3))
   expect printed(lives, 1, false)[1..].flat_map(section => section.lines()) == [
-    "Across the samples: 1 moved, 34 never moved, 1 not heard from twice.",
+    "Across the samples: 2 moved, 34 never moved, 1 not heard from twice.",
     "Unusual groups that never moved (of up to 6 processes):",
     "  1 process  [26]  main > solve > solve",
     "  … hidden: 1 group of 6, 1 group of 3",
