@@ -232,3 +232,9 @@ const one_sample_output: Str = embed "../test/one_sample.out"
 test "the limit is 1 when nobody was heard from twice" with scenarios {
   check_output("-n 16 --samples 1", one_sample_output)
 }
+
+const lossy_ring_output: Str = embed "../test/lossy_ring.out"
+
+test "busy processes that were seldom heard from are only possibly stuck" with scenarios {
+  check_output("--samples 6 --loss 60", lossy_ring_output)
+}
