@@ -38,6 +38,14 @@ pub spec fn is_rare(group: Group, outcome: Outcome) -> Bool {
   size_of(group) <= 1 or size_of(group) * size_of(group) <= compared_count(outcome)
 }
 
+// Whether one of the group's processes is at a stack ending in more than half of the samples.
+pub spec fn is_well_heard(group: Group, samples: [Sample]) -> Bool {
+  any p: Int {
+    group.processes.holds(p)
+      and 2 * samples.count(sample => sample.tree.processes.holds(p)) > samples.size
+  }
+}
+
 // Whether each group has just the processes that end at its stack in the tree.
 pub spec fn are_true_to(groups: [Group], tree: CallTree) -> Bool {
   every group in groups {
@@ -84,7 +92,10 @@ pub fn diagnose(outcome: Outcome) -> Diagnosis {
   }
 
   claim are_true_to(result.unusual, outcome.still) and are_true_to(result.common, outcome.still)
-  claim every group in result.unusual { is_rare(group, outcome) }
+  claim every group in result.unusual {
+    is_rare(group, outcome) and is_well_heard(group, outcome.samples)
+  }
+
   claim every group in result.common { not is_rare(group, outcome) }
 
   // However many answers are lost, a crowd that's most of those who were compared isn't blamed.
