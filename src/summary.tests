@@ -1,7 +1,8 @@
 // These tests compare the printed text with what a plain model says of the job itself.
 import random
 import ./helpers {
-  Crowd, Crowds, Life, Place, check_picture, expand, lives_of, numbers_where, stack,
+  Crowd, Crowds, Habit, Life, Place, check_picture, expand, lives_of, max_samples, numbers_where,
+  stack,
 }
 import ./layout { Layout }
 
@@ -9,7 +10,7 @@ type Few = Int where 1 <= it <= 4
 
 // Returns the paragraphs that are printed for a job, after the overview. No label is cut short.
 fn printed(lives: [Life], max_groups: Few, draws_every_sample: Bool) -> List<Text> {
-  plan = Plan { layout: Layout.new(lives.size, 4), sample_count: 3 }
+  plan = Plan { layout: Layout.new(lives.size, 4), sample_count: lives[0].size }
   outcome = simulation.run(plan, random.new(1), (process, sample) => {
     stack((try lives[process][sample - 1]).frames)
   })
@@ -47,12 +48,24 @@ fn limit_of(lives: [Life]) -> Int {
   limit
 }
 
-fn unusual_groups(lives: [Life]) -> List<StillGroup> {
+fn small_groups(lives: [Life]) -> List<StillGroup> {
   still_groups(lives).filter(group => group.members.size <= limit_of(lives))
 }
 
+fn is_often_missing(life: Life) -> Bool {
+  life.count(place => place is none) >= life.size.ceil_div(2)
+}
+
+fn unusual_groups(lives: [Life]) -> List<StillGroup> {
+  small_groups(lives).filter(group => group.members.any(p => not is_often_missing(lives[p])))
+}
+
+fn doubtful_groups(lives: [Life]) -> List<StillGroup> {
+  small_groups(lives).filter(group => group.members.all(p => is_often_missing(lives[p])))
+}
+
 fn common_groups(lives: [Life]) -> List<StillGroup> {
-  still_groups(lives)[unusual_groups(lives).size..].reversed()
+  still_groups(lives)[small_groups(lives).size..].reversed()
 }
 
 fn check_sample(section: Str, lives: [Life], index: Int, max_groups: Int) {
@@ -68,10 +81,11 @@ fn check_sample(section: Str, lives: [Life], index: Int, max_groups: Int) {
 }
 
 test "each heading is followed by that sample's own stacks" (crowds: Crowds, max_groups: Few) {
-  lives = lives_of(crowds)
+  sample_count = each(1..=max_samples)
+  lives = lives_of(crowds, sample_count)
   every_sample = printed(lives, max_groups, true)
-  for index in 0..3 { check_sample(every_sample[index], lives, index, max_groups) }
-  expect printed(lives, max_groups, false) == every_sample[2..]
+  for index in 0..sample_count { check_sample(every_sample[index], lives, index, max_groups) }
+  expect printed(lives, max_groups, false) == every_sample[sample_count - 1..]
 }
 
 // Checks that the lines give the first groups in full, and the size of each of the others.
@@ -91,7 +105,8 @@ fn check_list(lines: [Str], groups: [StillGroup], max_groups: Size) {
 
 // The line that picks one of the members, if there are any.
 fn pick_line(lives: [Life], members: [Int], state: Str) -> Text? {
-  process = try (members.first_where(p => lives[p][2] is not none) else members.first())
+  last = lives[0].size - 1
+  process = try (members.first_where(p => lives[p][last] is not none) else members.first())
   company = if members.size == 1 { "" } else { " (one of {members.size})" }
   "  {process}: {state}{company}"
 }
@@ -101,6 +116,10 @@ fn last_calls(place: Place) -> Text { stack(place.frames).last_items(2).join(" >
 fn pick_lines(lives: [Life]) -> List<Text> {
   var lines = unusual_groups(lives)
     .map(group => pick_line(lives, group.members, "stuck in {last_calls(group.place)}"))
+
+  if doubtful_groups(lives).first() is some(first) {
+    lines.push(pick_line(lives, first.members, "possibly stuck in {last_calls(first.place)}"))
+  }
 
   silent = numbers_where(lives.size, p => answers_of(lives[p]).is_empty())
   lines.push(pick_line(lives, silent, "missing from every sample"))
@@ -128,6 +147,12 @@ fn check_findings(lives: [Life], max_groups: Few) {
     == if unusual_groups(lives).is_empty() { "{heading} none" } else { heading }
   check_list(unusual.lines()[1..], unusual_groups(lives), max_groups)
 
+  if not doubtful_groups(lives).is_empty() {
+    doubtful = sections.remove(0)
+    expect doubtful.lines()[0] == "Possibly stuck, but missing from at least half of the samples:"
+    check_list(doubtful.lines()[1..], doubtful_groups(lives), max_groups)
+  }
+
   if not common_groups(lives).is_empty() {
     common = sections.remove(0)
     expect common.lines()[0] == "Never moved, but too common to be unusual:"
@@ -139,8 +164,25 @@ fn check_findings(lives: [Life], max_groups: Few) {
 }
 
 test "the findings are those of a plain model" (crowds: Crowds, max_groups: Few) {
-  check_findings(lives_of(crowds), max_groups)
+  check_findings(lives_of(crowds, each(1..=max_samples)), max_groups)
 }
+
+// Generated crowds are mostly over the limit. These groups are small, and each of their processes
+// misses its own samples.
+test "small groups that miss samples are judged as a plain model judges them" (
+  stayers: List<(Place, [Bool; max_samples])>,
+  max_groups: Few,
+) {
+  var crowds =
+    stayers.map(((place, answers)) => Crowd { habit: :stays_and_answers(place, answers), size: 1 })
+  crowds.push(Crowd { habit: restless, size: 7 })
+  sample_count = each(4..=max_samples)
+  lives = lives_of(crowds, sample_count)
+  check_sample(printed(lives, max_groups, false)[0], lives, sample_count - 1, max_groups)
+  check_findings(lives, max_groups)
+}
+
+const restless: Habit = :follows([:main, :solve, :main, :solve, :main, :solve])
 
 // 36 processes are heard from twice, so that a group of seven is common.
 const mixed_job: List<Crowd> = [
@@ -153,11 +195,11 @@ const mixed_job: List<Crowd> = [
   Crowd { habit: :stays(:helper), size: 1 },
   Crowd { habit: :stays(:main), size: 6 },
   Crowd { habit: :is_silent, size: 1 },
-  Crowd { habit: :follows([:main, :solve, :main]), size: 2 },
+  Crowd { habit: restless, size: 2 },
 ]
 
 test "findings with every kind of line" {
-  lives = lives_of(mixed_job)
+  lives = lives_of(mixed_job, 3)
   check_findings(lives, each(1, 2, 3))
   expect printed(lives, 1, false)[1..].flat_map(section => section.lines()) == [
     "Across the samples: 2 moved, 34 never moved, 1 not heard from twice.",
