@@ -15,6 +15,8 @@ SPEC.md is a short brief. These are the readings that the program takes, for the
 4. A process that was seen to move is never called stuck, and one that kept giving the same stack is never overlooked.
 5. A crashed collector costs me no process: its children are adopted, and are in the same sample.
 6. Every sample ends, whatever crashes and whatever the network loses.
+7. A group is flatly called stuck only if it's within the limit, and one of its processes is at a stack ending in more than half of the samples.
+8. Every process that never moved is in exactly one of the three lists, under its own stack, or counted in that list's hidden sizes.
 
 ## Other rules
 - Rule 4 is about what reaches the top. A lower collector passes up who moved, but not who answered twice, and what it knows is lost if its reports are.
@@ -23,11 +25,13 @@ SPEC.md is a short brief. These are the readings that the program takes, for the
 - A crash comes at a moment that the seed chooses. One that comes after the collector's last report isn't noticed, or listed.
 - Processes are numbered from 0. Collectors are numbered from 1, level by level from the top.
 - A move counts if any collector saw it and got word to the top, even if that sample's stack was lost on the way, or the word came late or from a collector that had been given up on.
-- A stack that comes too late for its sample leaves the process missing from that sample, but still counts as its answer when samples are compared. So a process can be stuck, or moving, and missing from every sample.
+- A stack that comes too late for its sample leaves the process missing from that sample, but still counts as its answer when samples are compared. So a process can be stuck, possibly stuck or moving, and missing from every sample.
 - A group's size is of those known never to have moved.
-- A shortened tree keeps the groups that have stuck processes first, and then the largest.
-- Unusual groups are listed smallest first, with ties going to the one that has the lowest process. Common groups are listed in just the opposite order.
-- At most five processes are picked: one from each unusual group, smallest first, then one that's missing from every sample, one from the largest common group, and one that moves. Each is the lowest-numbered of its kind that answered in the last sample, or else just the lowest. None is picked twice. The one that moves is chosen and counted among those that are in some sample.
+- Groups aren't split. One process that's in more than half of the samples makes its whole group unusual, and a group over the limit is common however often it's missing.
+- The doubtful list comes straight after the unusual one, and only when it has a group. Each list has its own allowance of `--groups`.
+- A shortened tree keeps the groups that have stuck processes first, and then the largest. Doubtful processes aren't marked or counted as stuck there, or kept first.
+- Unusual and doubtful groups are listed smallest first, with ties going to the one that has the lowest process. Common groups are listed in just the opposite order.
+- At most five processes are picked: one from each unusual group, smallest first, then one from the first doubtful group, one that's missing from every sample, one from the largest common group, and one that moves. Each is the lowest-numbered of its kind that answered in the last sample, or else just the lowest. None is picked twice. The one that moves is chosen and counted among those that are in some sample.
 - Delays are whole milliseconds.
 - Counts on the command line go up to 2,147,483,647, as MPI's process numbers do, though memory runs out long before.
 - A bad option exits with 2, as does asking for more crashes than there are collectors. Finding stuck processes still exits with 0.

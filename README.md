@@ -49,6 +49,7 @@ tmp/main --job deadlock                         # or ring, storage or healthy
 tmp/main --job healthy --groups 99 --ranges 999 # leave nothing out
 tmp/main -n 64 --fanout 4 --crash 1 --crash 5   # a collector and its child both crash
 tmp/main --loss 60 --every-sample               # watch processes go missing
+tmp/main --samples 6 --loss 60                  # some are only possibly stuck
 tmp/main --help
 ```
 
@@ -65,6 +66,11 @@ reply, a process is left out of that sample, and a collector's children are adop
 A group that never moved is *unusual* if its size is within the *limit*: the square root, rounded
 down, of those that moved plus those that never moved, and at least 1. A larger one is *common*,
 and is taken to be waiting for the others.
+
+A group within the limit is *doubtful*, and not unusual, when each of its processes is in the
+missing list of at least half of the samples: 2 of 4, or 3 of 5. A stack that came too late for its
+sample doesn't help. Doubtful groups have their own list, headed "Possibly stuck", and a tree
+doesn't mark them.
 
 | In src/ | |
 |-|-|

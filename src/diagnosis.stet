@@ -1,4 +1,4 @@
-// Decides which of the groups that never moved are unusual, and which processes to debug.
+// Decides which groups that never moved are unusual or doubtful, and which processes to debug.
 import ./calls { CallTree, Group, is_grouped }
 import ./ranges { Ranges }
 import ./sample { Sample }
@@ -6,13 +6,19 @@ import ./simulation { Outcome }
 
 const max_picks = 5
 
-pub type Reason = stuck(Group) | always_missing(Ranges) | waiting(Group) | moving(Ranges)
+pub type Reason =
+  | stuck(Group)
+  | possibly_stuck(Group)
+  | always_missing(Ranges)
+  | waiting(Group)
+  | moving(Ranges)
 
 pub data Pick { process: Size, reason: Reason }
 
 pub data Diagnosis {
   unusual: List<Group>,  // smallest first, since the fewer share a fate the likelier they caused it
-  common: List<Group>,   // the other groups that never moved, largest first
+  doubtful: List<Group>,  // as small, and in the same order, but too often missing to be sure of
+  common: List<Group>,  // the other groups that never moved, largest first
   picks: List<Pick>,
 }
 
@@ -66,10 +72,18 @@ pub spec fn is_largest_first(groups: [Group]) -> Bool {
 }
 
 // Whether the reason that's given for a pick is true of its process.
-pub spec fn Pick.is_fair(self, unusual: [Group], common: [Group], outcome: Outcome) -> Bool {
+pub spec fn Pick.is_fair(
+  self,
+  unusual: [Group],
+  doubtful: [Group],
+  common: [Group],
+  outcome: Outcome,
+) -> Bool {
   match @reason {
     :stuck(group) => group.processes.holds(@process)
       and any each in unusual { identical(each, group) }
+    :possibly_stuck(group) =>
+      group.processes.holds(@process) and doubtful.size > 0 and identical(doubtful[0], group)
     :waiting(group) =>
       group.processes.holds(@process) and common.size > 0 and identical(common[0], group)
     :always_missing(_) => every sample in outcome.samples { sample.missing.holds(@process) }
@@ -88,33 +102,65 @@ pub fn diagnose(outcome: Outcome) -> Diagnosis {
   // Everyone who never moved is listed, under their own stack.
   claim every p: Int {
     outcome.still.processes.holds(p)
-      == (is_grouped(result.unusual, p) or is_grouped(result.common, p))
+      == (is_grouped(result.unusual, p)
+        or is_grouped(result.doubtful, p)
+        or is_grouped(result.common, p))
   }
 
-  claim are_true_to(result.unusual, outcome.still) and are_true_to(result.common, outcome.still)
+  claim are_true_to(result.unusual, outcome.still)
+    and are_true_to(result.doubtful, outcome.still)
+    and are_true_to(result.common, outcome.still)
+
   claim every group in result.unusual {
     is_rare(group, outcome) and is_well_heard(group, outcome.samples)
+  }
+
+  claim every group in result.doubtful {
+    is_rare(group, outcome) and not is_well_heard(group, outcome.samples)
   }
 
   claim every group in result.common { not is_rare(group, outcome) }
 
   // However many answers are lost, a crowd that's most of those who were compared isn't blamed.
-  claim every group in result.unusual {
+  claim every group in result.unusual + result.doubtful {
     size_of(group) <= 1 or 2 * size_of(group) <= compared_count(outcome)
   }
 
-  claim is_smallest_first(result.unusual) and is_largest_first(result.common)
+  claim is_smallest_first(result.unusual) and is_smallest_first(result.doubtful)
+  claim is_largest_first(result.common)
   claim result.picks.size <= 5 and are_distinct(result.picks)
-  claim every chosen in result.picks { chosen.is_fair(result.unusual, result.common, outcome) }
+  claim every chosen in result.picks {
+    chosen.is_fair(result.unusual, result.doubtful, result.common, outcome)
+  }
 
   // Nobody is sent to debug a process as stuck or waiting when it's known to have moved.
   claim every chosen in result.picks {
-    if chosen.reason is :stuck(_) | :waiting(_) { not outcome.moved.holds(chosen.process) }
+    if chosen.reason is :stuck(_) | :possibly_stuck(_) | :waiting(_) {
+      not outcome.moved.holds(chosen.process)
+    }
   }
 
   last = outcome.samples.last() else panic("a run has at least one sample")
-  (unusual, common) = split_by_size(groups_by_size(outcome.still), unusual_limit(outcome))
-  Diagnosis { unusual, common, picks: choose_picks(unusual, common, outcome, last) }
+  (small, common) = split_by_size(groups_by_size(outcome.still), unusual_limit(outcome))
+  unusual = small.filter(group => not is_doubtful(group, outcome.samples))
+  doubtful = small.filter(group => is_doubtful(group, outcome.samples))
+  picks = choose_picks(unusual, doubtful, common, outcome, last)
+  Diagnosis { unusual, doubtful, common, picks }
+}
+
+// A busy process that's seldom heard from is easily caught in the same place each time. This goes
+// by the samples alone, so a stack that came too late for its sample doesn't count.
+fn is_doubtful(group: Group, samples: [Sample]) -> Bool {
+  claim result == not is_well_heard(group, samples)
+
+  for span in group.processes.spans {
+    for process in span.from..span.to {
+      answers = samples.count(sample => sample.tree.processes.has(process))
+      if 2 * answers > samples.size { return false }
+    }
+  }
+
+  true
 }
 
 fn groups_by_size(tree: CallTree) -> List<Group> {
@@ -145,10 +191,16 @@ fn split_by_size(groups: [Group], limit: Int) -> (List<Group>, List<Group>) {
   (copy groups[..first_large], groups[first_large..].reversed())
 }
 
-fn choose_picks(unusual: [Group], common: [Group], outcome: Outcome, last: Sample) -> List<Pick> {
+fn choose_picks(
+  unusual: [Group],
+  doubtful: [Group],
+  common: [Group],
+  outcome: Outcome,
+  last: Sample,
+) -> List<Pick> {
   proved require identical(outcome.samples.last(), some(last))
   claim result.size <= max_picks and are_distinct(result)
-  claim every chosen in result { chosen.is_fair(unusual, common, outcome) }
+  claim every chosen in result { chosen.is_fair(unusual, doubtful, common, outcome) }
 
   var always_missing = last.missing
   for at, sample in outcome.samples {
@@ -162,6 +214,7 @@ fn choose_picks(unusual: [Group], common: [Group], outcome: Outcome, last: Sampl
 
   // The suspects come first, and then ordinary processes to compare them with.
   var reasons = unusual.map(group => Reason.stuck(group))
+  if doubtful.first() is some(smallest) { reasons.push(:possibly_stuck(smallest)) }
   reasons.push(:always_missing(always_missing))
   if common.first() is some(largest) { reasons.push(:waiting(largest)) }
   reasons.push(:moving(outcome.moved.minus(always_missing)))
@@ -182,7 +235,7 @@ fn choose_picks(unusual: [Group], common: [Group], outcome: Outcome, last: Sampl
 
 pub fn Reason.processes(self) -> Ranges {
   match self {
-    :stuck(group) | :waiting(group) => group.processes
+    :stuck(group) | :possibly_stuck(group) | :waiting(group) => group.processes
     :always_missing(processes) | :moving(processes) => processes
   }
 }

@@ -112,7 +112,9 @@ test "a job that never answers is all missing" with scenarios {
 // to the top in a report that's too late for its sample.
 test "a process isn't called stuck once a late report has said that it moved" with scenarios {
   with_tool(() => {
-    unusual = sections("-n 16 --fanout 2 --samples 6 --delay 400ms --seed 92")[3]
+    printed = sections("-n 16 --fanout 2 --samples 6 --delay 400ms --seed 92")
+    expect printed[2] == "Across the samples: 14 moved, 2 never moved."
+    unusual = printed[3]
     expect unusual.lines().size == 3
     expect unusual.lines()[1..].all(line => line.contains("exchange_halo"))
   })
@@ -122,19 +124,24 @@ test "a process isn't called stuck once a late report has said that it moved" wi
 // different, and all get to the top, but too late for their samples.
 test "a process isn't called stuck once a late stack has shown that it moved" with scenarios {
   with_tool(() => {
-    expect sections("-n 16 --samples 6 --delay 800ms")[3].lines()[1..] == [
-      "  1 process  [11]  main > time_step > exchange_halo > pack_buffer > pthread_mutex_lock",
-      "  1 process  [12]  main > time_step > exchange_halo > MPI_Waitall > futex_wait",
-    ]
+    expect sections("-n 16 --samples 6 --delay 800ms")[2..5].flat_map(section => section.lines())
+      == [
+        "Across the samples: 14 moved, 2 never moved.",
+        "Unusual groups that never moved (of up to 4 processes): none",
+        "Possibly stuck, but missing from at least half of the samples:",
+        "  1 process  [11]  main > time_step > exchange_halo > pack_buffer > pthread_mutex_lock",
+        "  1 process  [12]  main > time_step > exchange_halo > MPI_Waitall > futex_wait",
+      ]
   })
 }
 
 // The top gets process 11's stack for all five samples, but no more than one of them in time.
 test "a stuck process isn't overlooked because its answers are late" with scenarios {
   with_tool(() => {
-    expect sections("-n 16 --delay 800ms")[2..4].flat_map(section => section.lines()) == [
+    expect sections("-n 16 --delay 800ms")[2..5].flat_map(section => section.lines()) == [
       "Across the samples: 14 moved, 2 never moved.",
-      "Unusual groups that never moved (of up to 4 processes):",
+      "Unusual groups that never moved (of up to 4 processes): none",
+      "Possibly stuck, but missing from at least half of the samples:",
       "  1 process  [11]  main > time_step > exchange_halo > pack_buffer > pthread_mutex_lock",
       "  1 process  [12]  main > time_step > exchange_halo > MPI_Waitall > futex_wait",
     ]
@@ -143,8 +150,13 @@ test "a stuck process isn't overlooked because its answers are late" with scenar
 
 test "a process that's both stuck and missing from every sample is picked once" with scenarios {
   with_tool(() => {
-    expect sections("-n 16 --job deadlock --delay 1500ms --seed 21")[5].lines()[1..] == [
+    expect sections("-n 16 --job deadlock --delay 700ms --seed 133")[5].lines()[1..] == [
       "  0: stuck in MPI_Ssend > futex_wait (one of 2)",
+      "  3: missing from every sample (one of 3)",
+      "  1: waiting in MPI_Allreduce > futex_wait (one of 14)",
+    ]
+    expect sections("-n 16 --job deadlock --delay 1500ms --seed 21")[6].lines()[1..] == [
+      "  0: possibly stuck in MPI_Ssend > futex_wait (one of 2)",
       "  1: missing from every sample (one of 11)",
       "  2: waiting in MPI_Allreduce > futex_wait (one of 14)",
     ]

@@ -57,6 +57,13 @@ pub fn Ranges.is_empty(self) -> Bool {
   @spans.is_empty()
 }
 
+pub fn Ranges.has(self, n: Int) -> Bool {
+  claim result == @holds(n)
+
+  at = @spans.partition_point(span => span.to <= n)
+  at < @spans.size and @spans[at].from <= n
+}
+
 pub spec fn Ranges.exact_count(self) -> Int { @spans.sum(span => span.to - span.from) }
 
 // How many numbers the set has.

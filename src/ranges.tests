@@ -8,6 +8,7 @@ test "sets agree with plain lists" (some_numbers: List<Small>, others: List<Smal
   expect members(set_of(a).union(set_of(b))) == numbers_where(24, n => a.has(n) or b.has(n))
   expect members(set_of(a).minus(set_of(b))) == numbers_where(24, n => a.has(n) and not b.has(n))
   expect members(set_of(a).intersection(set_of(b))) == numbers_where(24, n => a.has(n) and b.has(n))
+  expect numbers_where(25, n => set_of(a).has(n)) == numbers_where(25, n => a.has(n))
   expect set_of(a).count() == Set.of(a).size
   expect set_of(a).lowest() == a.min()
 }

@@ -18,6 +18,11 @@ pub fn write(plan: Plan, outcome: Outcome, room: Room, draws_every_sample: Bool)
 
   sections.push(movement(plan, outcome))
   sections.push(unusual_section(outcome, found, room))
+  if not found.doubtful.is_empty() {
+    heading = "Possibly stuck, but missing from at least half of the samples:"
+    sections.push("{heading}\n{group_lines(found.doubtful, room)}")
+  }
+
   if not found.common.is_empty() {
     sections.push("Never moved, but too common to be unusual:\n{group_lines(found.common, room)}")
   }
@@ -93,6 +98,7 @@ fn picks_section(picks: [Pick]) -> Text {
   for pick in picks {
     state = match pick.reason {
       :stuck(group) => "stuck in {innermost(group)}"
+      :possibly_stuck(group) => "possibly stuck in {innermost(group)}"
       :always_missing(_) => "missing from every sample"
       :waiting(group) => "waiting in {innermost(group)}"
       :moving(_) => "still moving"
