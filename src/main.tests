@@ -250,3 +250,28 @@ const lossy_ring_output: Str = embed "../test/lossy_ring.out"
 test "busy processes that were seldom heard from are only possibly stuck" with scenarios {
   check_output("--samples 6 --loss 60", lossy_ring_output)
 }
+
+const half_missing_output: Str = embed "../test/half_missing.out"
+
+test "missing two of four samples is doubtful, and missing one isn't" with scenarios {
+  check_output("-n 4 --samples 4 --loss 65 --seed 5 --every-sample", half_missing_output)
+}
+
+const whole_group_output: Str = embed "../test/whole_group.out"
+
+test "one process that's in most samples keeps its whole group unusual" with scenarios {
+  check_output("--job deadlock -n 9 --loss 65 --seed 3", whole_group_output)
+}
+
+const doubtful_shortened_output: Str = embed "../test/doubtful_shortened.out"
+
+test "doubtful groups have their own allowance, and a tree doesn't keep them first" with scenarios {
+  arguments = "-n 64 --fanout 64 --samples 6 --loss 70 --seed 3 --groups 2"
+  check_output(arguments, doubtful_shortened_output)
+}
+
+const late_stacks_output: Str = embed "../test/late_stacks.out"
+
+test "late stacks don't lift the doubt" with scenarios {
+  check_output("-n 2 --delay 1s", late_stacks_output)
+}

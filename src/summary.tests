@@ -217,3 +217,21 @@ test "findings with every kind of line" {
     "  12: waiting in solve > barrier (one of 9)",
   ]
 }
+
+test "the doubtful pick counts toward the five, and a large group is never doubtful" {
+  seldom = [true, false, true, false, false, false]
+  var crowds: List<Crowd> = [
+    Crowd { habit: :stays_and_answers(:exit, seldom), size: 1 },
+    Crowd { habit: :stays_and_answers(:helper, seldom), size: 7 },
+  ]
+
+  (stuck_count, last_pick) = each(
+    (3, "  1: waiting in helper > solve (one of 7)"),
+    (4, "  0: possibly stuck in main > barrier"),
+    (5, "  12: stuck in solve > barrier"),
+  )
+  for place in Place.all[..stuck_count] { crowds.push(Crowd { habit: :stays(place), size: 1 }) }
+  lives = lives_of(crowds, 5)
+  check_findings(lives, 1)
+  expect printed(lives, 1, false)[5].lines()[5..] == [last_pick]
+}
