@@ -275,3 +275,9 @@ const late_stacks_output: Str = embed "../test/late_stacks.out"
 test "late stacks don't lift the doubt" with scenarios {
   check_output("-n 2 --delay 1s", late_stacks_output)
 }
+
+const one_lost_output: Str = embed "../test/one_lost.out"
+
+test "even one lost message is reported" with scenarios {
+  check_output("-n 4 --loss 3 --seed 2", one_lost_output)
+}

@@ -5,6 +5,7 @@ import ./helpers {
   stack,
 }
 import ./layout { Layout }
+import ./network { Conditions }
 
 type Few = Int where 1 <= it <= 4
 
@@ -234,4 +235,15 @@ test "the doubtful pick counts toward the five, and a large group is never doubt
   lives = lives_of(crowds, 5)
   check_findings(lives, 1)
   expect printed(lives, 1, false)[5].lines()[5..] == [last_pick]
+}
+
+// The job is small and the loss is light, so runs often lose no message, or just one.
+test "the overview gives the lost messages whenever there are any" (loss: Few, seed: Int) {
+  plan = Plan { layout: Layout.new(4, 4), sample_count: 5, conditions: Conditions { loss } }
+  outcome = simulation.run(plan, random.new(seed), (_, _) => stack("main"))
+  expect overview(plan, outcome, Room { groups: 1, ranges: 1 }).cut('\n').1
+    == match outcome.dropped {
+      0 => ""
+      else => "The network lost {outcome.dropped} of {outcome.sent} messages.\n"
+    }
 }
