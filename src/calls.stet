@@ -218,6 +218,7 @@ pub fn CallTree.groups(self) -> List<Group> {
   }
 
   claim every p: Int { @processes.holds(p) == is_grouped(result, p) }
+  claim every p: Int { times_grouped(result, p) <= 1 }
 
   var groups = List<Group>()
   if not @ending.is_empty() { groups.push(Group { stack: [], processes: @ending }) }
@@ -225,6 +226,8 @@ pub fn CallTree.groups(self) -> List<Group> {
     invariant every p: Int {
       is_grouped(groups, p) == (@ending.holds(p) or reaches(@calls[..at], p))
     }
+
+    invariant every p: Int { times_grouped(groups, p) <= 1 }
 
     groups.append(call.groups())
   }
@@ -240,12 +243,17 @@ fn Call.groups(self) -> List<Group> {
   }
 
   claim every p: Int { @tree.processes.holds(p) == is_grouped(result, p) }
+  claim every p: Int { times_grouped(result, p) <= 1 }
 
   @tree.groups().map(group => Group { ..group, stack: [@frame] + group.stack })
 }
 
 pub spec fn is_grouped(groups: [Group], p: Int) -> Bool {
   any group in groups { group.processes.holds(p) }
+}
+
+pub spec fn times_grouped(groups: [Group], p: Int) -> Int {
+  groups.count(group => group.processes.holds(p))
 }
 
 // The processes that are in both trees, with different stacks.

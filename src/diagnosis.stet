@@ -1,5 +1,5 @@
 // Decides which groups that never moved are unusual or doubtful, and which processes to debug.
-import ./calls { CallTree, Group, is_grouped }
+import ./calls { CallTree, Group, is_grouped, times_grouped }
 import ./ranges { Ranges }
 import ./sample { Sample }
 import ./simulation { Outcome }
@@ -107,6 +107,14 @@ pub fn diagnose(outcome: Outcome) -> Diagnosis {
         or is_grouped(result.common, p))
   }
 
+  // Nobody is in two lists, or twice in one.
+  claim every p: Int {
+    times_grouped(result.unusual, p)
+        + times_grouped(result.doubtful, p)
+        + times_grouped(result.common, p)
+      <= 1
+  }
+
   claim are_true_to(result.unusual, outcome.still)
     and are_true_to(result.doubtful, outcome.still)
     and are_true_to(result.common, outcome.still)
@@ -165,6 +173,7 @@ fn is_doubtful(group: Group, samples: [Sample]) -> Bool {
 
 fn groups_by_size(tree: CallTree) -> List<Group> {
   claim every p: Int { tree.processes.holds(p) == is_grouped(result, p) }
+  claim every p: Int { times_grouped(result, p) <= 1 }
   claim are_true_to(result, tree) and is_smallest_first(result)
 
   tree.groups().sorted_by(group => {
@@ -178,6 +187,10 @@ fn split_by_size(groups: [Group], limit: Int) -> (List<Group>, List<Group>) {
   proved require is_smallest_first(groups)
   claim every p: Int {
     is_grouped(groups, p) == (is_grouped(result.0, p) or is_grouped(result.1, p))
+  }
+
+  claim every p: Int {
+    times_grouped(groups, p) == times_grouped(result.0, p) + times_grouped(result.1, p)
   }
 
   claim every tree: CallTree {

@@ -31,3 +31,11 @@ pub proof fn appears_once(sample: Sample, p: Int, other: [Text]) {
 
   calls.has_one_stack(sample.tree, other, sample.tree.stack_of(p), p)
 }
+
+// To be at a stack ending in no more than half of the samples is to be missing from at least half.
+pub proof fn heard_or_missing(samples: [Sample], p: Int) {
+  require every sample in samples { 0 <= p < sample.process_count }
+  claim samples.count(sample => sample.tree.processes.holds(p))
+      + samples.count(sample => sample.missing.holds(p))
+    == samples.size
+}
