@@ -1,12 +1,7 @@
 # Notes
 
 ## Open questions
-SPEC.md is a short brief. These are the readings that the program takes, for the owner to confirm.
-- **What is "never moved"?** A process that answered in at least two samples, with the same stack every time. One answer shows nothing either way. Only stacks are compared, so a busy process that happens to be caught in the same place each time counts too. Lost messages make that likely: `--samples 6 --loss 60` calls nine moving processes stuck. Asking for answers in most of the samples would cut that, and overlook more that are really stuck.
-- **Should a process that moves and then hangs be called stuck?** It isn't: one move makes it "still moving" for good. None of the made-up jobs does that. The other way is to compare only the last few samples.
-- **What is a hidden group's "size"?** Each hidden group's own size is given, and not just their total.
-- **Can the top of the tree crash?** The top is the command itself, and doesn't. Any collector can.
-- **Should a crash that nobody noticed be printed?** It isn't, so `--crash 200` leaves no trace for about one seed in ten.
+None.
 
 ## Rules that must always hold
 1. In each sample, every process appears at exactly one stack ending, or in the missing list.
@@ -19,10 +14,14 @@ SPEC.md is a short brief. These are the readings that the program takes, for the
 8. Every process that never moved is in exactly one of the three lists, under its own stack, or counted in that list's hidden sizes.
 
 ## Other rules
-- Rule 4 is about what reaches the top. A lower collector passes up who moved, but not who answered twice, and what it knows is lost if its reports are.
+- A process "never moved" if it answered for at least two samples, with the same stack every time. One answer shows nothing either way.
+- One move counts for the whole run, so a process that moves and then hangs is "still moving".
+- Each hidden group's own size is given, and not just their total.
+- The findings, and so rule 4, go only by what reaches the top. A lower collector passes up who moved, but not who answered twice, and what it knows is lost if its reports are.
 - Rule 5 needs messages to get through. If eight asks in a row go unanswered, through loss or delay, the process is missing from that sample. It's asked again in the next.
 - A slow collector can't be told from a crashed one, so its children are adopted too. Adoption lasts for the rest of the run, and a crashed collector doesn't restart.
-- A crash comes at a moment that the seed chooses. One that comes after the collector's last report isn't noticed, or listed.
+- Any collector can crash, but the top, which is the command itself, never does.
+- A crash comes at a moment that the seed chooses. One that nobody noticed, as when it comes after the collector's last report, isn't printed.
 - Processes are numbered from 0. Collectors are numbered from 1, level by level from the top.
 - A move counts if any collector saw it and got word to the top, even if that sample's stack was lost on the way, or the word came late or from a collector that had been given up on.
 - A stack that comes too late for its sample leaves the process missing from that sample, but still counts as its answer when samples are compared. So a process can be stuck, possibly stuck or moving, and missing from every sample.
