@@ -29,7 +29,7 @@ Sample 5: 4,094 reported, 2 missing  [3820,3920]
 
 Across the samples: 4,092 moved, 2 never moved, 2 not heard from twice.
 
-Unusual groups that never moved (of up to 64 processes):
+Unusual groups that never moved (of up to 63 processes):
   1 process  [2879]  main > time_step > exchange_halo > pack_buffer > pthread_mutex_lock
   1 process  [2880]  main > time_step > exchange_halo > MPI_Waitall > futex_wait
 
@@ -79,6 +79,13 @@ doesn't mark them.
 | network, simulation, job, faults | the simulated world |
 | diagnosis, outline, picture, summary, main | the findings, and the command that prints them |
 
+## Where it can be wrong
+- Only stacks are compared, so a busy process that's caught in the same place each time looks stuck.
+- A process that's really stuck can be doubtful, if enough of its answers are lost or late, as with
+  `-n 16 --delay 800ms`.
+- In a tiny job, the rare process may be the bystander. `--job deadlock -n 3` calls it stuck, and
+  the deadlocked pair waiting.
+
 ## What's proved, and what's tested
 The proofs are about the values that a run works out, in the calls that return. They stop before
 anything is turned into text.
@@ -100,11 +107,14 @@ anything is turned into text.
     ignored too many asks in a row. If that's a collector, it adopts the children that the layout
     names, into the same sample.
   - When it finishes a sample, it sends the report to everyone who asked.
-- Every process that the top found never to have moved is listed under its own stack, and none
-  that it knows to have moved is. Unusual groups are within the limit, and come smallest first. The
-  others are larger, and come largest first.
-- There are at most five picks, all different. Each is stuck, waiting, missing or moving as its
-  reason says.
+- Every process that the top found never to have moved is in exactly one group of the unusual,
+  doubtful and common lists, under its own stack. None that it knows to have moved is in any.
+- Such a group is unusual just when it's within the limit and one of its processes is at a stack
+  ending in more than half of the samples. The others within the limit are doubtful, and the rest
+  are common. Common groups come largest first, and the other two lists smallest first.
+- A group of several is never unusual or doubtful when it's most of those that moved or never moved.
+- There are at most five picks, all different. Each is stuck, possibly stuck, waiting, missing or
+  moving as its reason says.
 - A shortened tree has as many groups of each size, shown or hidden, as the whole tree has. Each
   group or fork that it shows has its own stack and just its own processes, and no process is in
   two of its groups.
@@ -120,6 +130,6 @@ report is for the sample that was asked for.
 - The layout has every process below the front end once.
 - Which processes are picked, which groups a shortened tree keeps, and which fork a hidden size
   hangs from.
-- The printed text, including its ranges, its hidden sizes and the shortening of its lists. Tests
-  read it back, and compare it with a plain model of the job.
+- The printed text, including its ranges, its stuck marks, its hidden sizes and the shortening of
+  its lists. Tests read it back, and compare it with a plain model of the job.
 - The simulated network's losses and delays, the made-up jobs and the options.
