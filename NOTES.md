@@ -12,10 +12,13 @@ None.
 6. Every sample ends, whatever crashes and whatever the network loses.
 7. A group is flatly called stuck only if it's within the limit, and one of its processes is at a stack ending in more than half of the samples.
 8. Every process that never moved is in exactly one of the three lists, under its own stack, or counted in that list's hidden sizes.
+9. A sample lists a process only under the stack that the recording gives it in that sample. With no loss, no `--silent` and delays under 200 ms, it lists all that the recording does.
+10. Any saved recording can be read back, and without faults gives exactly the samples that were saved.
+11. A refused run leaves the file that `--save` names alone.
 
 ## Other rules
 - A process "never moved" if it answered for at least two samples, with the same stack every time. One answer shows nothing either way.
-- One move counts for the whole run, so a process that moves and then hangs is "still moving".
+- One move counts for the whole run, so a process that moves and then hangs is "still moving", unless `--from` skips the move.
 - Each hidden group's own size is given, and not just their total.
 - The findings, and so rule 4, go only by what reaches the top. A lower collector passes up who moved, but not who answered twice, and what it knows is lost if its reports are.
 - Rule 5 needs messages to get through. If eight asks in a row go unanswered, through loss or delay, the process is missing from that sample. It's asked again in the next.
@@ -34,3 +37,9 @@ None.
 - Delays are whole milliseconds.
 - Counts on the command line go up to 2,147,483,647, as MPI's process numbers do, though memory runs out long before.
 - A bad option exits with 2, as does asking for more crashes than there are collectors. Finding stuck processes still exits with 0.
+- A recording is refused with exit code 2, nothing on standard output and the number of its first bad line, even if that's in a sample that `--from` skips. For a process that's listed twice, the bad line is the one that repeats it.
+- A recording may begin with a byte-order mark, its numbers may have leading zeros, and any run of spaces and tabs may follow `processes`.
+- `--job`, `-n` and `--samples` are refused with `--stacks`, even at their default values. `--from` is refused without it, or if there's no such sample.
+- The samples that `--from` skips count for nothing, so crashes come in those that are taken. Headings keep the recording's numbers, but a saved recording starts again from 1.
+- The recording is saved before the report is printed. If it can't be, the run exits with 1, prints no report and leaves any old file as it was.
+- Five samples with a line for each of 100,000 processes take seconds, not minutes, in any order, and even if no two stacks are the same.
