@@ -1,38 +1,52 @@
-// The command: it makes up a job, samples it through the collectors and prints what they found.
+// The command: it samples a made-up or recorded job through the collectors, and prints what they
+// found.
 import cli
 import io
 import random
+import ./calls { Stack }
 import ./faults
 import ./job { Job }
 import ./layout { Fanout, Layout, Positive }
 import ./network { Conditions, Percent }
 import ./picture { Room }
-import ./simulation { Plan }
+import ./recording { Recording }
+import ./simulation { Outcome, Plan }
+import ./stack_file
 import ./summary
 
-// Merges the call stacks of a simulated job, and shows which processes are stuck.
+// Merges the call stacks of a made-up or recorded job, and shows which processes are stuck.
 data Options {
-  job: job.Kind = :ring,       // what goes wrong in the job
-  processes: Positive = 4096,  // how many processes it has
-  fanout: Fanout = 16,         // how many children a collector starts with
-  samples: Positive = 5,       // how many times to collect the stacks
-  seed: Int = 1,               // the same seed repeats the same run
-  loss: Percent = 0,           // the percentage of messages that are lost
-  delay: Duration = 10ms,      // the longest that a message takes
-  crash: List<Positive>,       // crash this collector during the run
-  crashes: Size = 0,           // crash this many others, chosen at random
-  silent: Size = 0,            // how many processes never answer
-  groups: Positive = 10,       // how many groups to show in a tree or a list
-  ranges: Positive = 4,        // how many ranges to show in a label
-  every_sample: Bool,          // draw each sample's tree, and not just the last
-} where silent <= processes, "--silent is more than --processes"
+  stacks: cli.FileOrDash?,  // examine this recording, and not a made-up job
+  job: job.Kind?,           // what goes wrong in the made-up job (ring by default)
+  processes: Positive?,     // how many processes it has (4096 by default)
+  fanout: Fanout = 16,      // how many children a collector starts with
+  samples: Positive?,       // how many times to collect the stacks (5 by default)
+  seed: Int = 1,            // the same seed repeats the same run
+  loss: Percent = 0,        // the percentage of messages that are lost
+  delay: Duration = 10ms,   // the longest that a message takes
+  crash: List<Positive>,    // crash this collector during the run
+  crashes: Size = 0,        // crash this many others, chosen at random
+  silent: Size = 0,         // how many processes never answer
+  groups: Positive = 10,    // how many groups to show in a tree or a list
+  ranges: Positive = 4,     // how many ranges to show in a label
+  every_sample: Bool,       // draw each sample's tree, and not just the last
+}
+  where stacks is none or (job is none and processes is none and samples is none),
+    "--job, -n and --samples can't be used with --stacks"
 
 Options is cli.Cli {
   job as "--job", processes as "-n --processes", crash as "--crash NUMBER"
 }
 
-fn plan_run(options: Options, edit rng: random.Rng) -> Plan {
-  layout = Layout.new(options.processes, options.fanout)
+data Run { plan: Plan, outcome: Outcome }
+
+fn plan_run(
+  options: Options,
+  process_count: Positive,
+  sample_count: Positive,
+  edit rng: random.Rng,
+) -> Plan {
+  layout = Layout.new(process_count, options.fanout)
   count = layout.collector_count()
   named = Set.of(options.crash)
   if named.any(number => number > count) {
@@ -44,29 +58,76 @@ fn plan_run(options: Options, edit rng: random.Rng) -> Plan {
   }
 
   conditions = Conditions { loss: options.loss, max_delay: options.delay }
-  var plan = Plan { layout, sample_count: options.samples, conditions }
+  var plan = Plan { layout, sample_count, conditions }
   plan.crashes = faults.crashes(plan, named, options.crashes, edit rng)
   plan
 }
 
-fn examine(options: Options) -> Text {
+fn examine(
+  options: Options,
+  process_count: Positive,
+  sample_count: Positive,
+  edit rng: random.Rng,
+  stack_at: fn(Size, Size) -> Stack?,
+) -> Run {
+  plan = plan_run(options, process_count, sample_count, edit rng)
+  silent = faults.silent_processes(plan.layout, options.silent, edit rng)
+  outcome = simulation.run(plan, rng, (process, sample) => {
+    if silent.has(process) { none } else { stack_at(process, sample) }
+  })
+
+  Run { plan, outcome }
+}
+
+fn examine_made_up_job(options: Options) -> Run {
+  count = options.processes else 4096
+  if options.silent > count {
+    fail cli.invalid("stuck", "--silent is more than --processes")
+  }
+
   var rng = random.new(options.seed)
 
   // The job comes first, so that adding a fault doesn't change who's stuck.
-  subject = Job.new(options.job, options.processes, edit rng)
-  plan = plan_run(options, edit rng)
-  silent = faults.silent_processes(plan.layout, options.silent, edit rng)
-  outcome = simulation.run(plan, rng, (process, sample) => {
-    if silent.has(process) { none } else { subject.stack_at(process, sample) }
+  subject = Job.new(options.job else :ring, count, edit rng)
+  examine(options, count, options.samples else 5, edit rng, (process, sample) => {
+    subject.stack_at(process, sample)
   })
+}
 
-  room = Room { groups: options.groups, ranges: options.ranges }
-  summary.write(plan, outcome, room, options.every_sample)
+fn examine_recording(options: Options, recorded: Recording) -> Run {
+  count = recorded.process_count
+  if options.silent > count {
+    fail cli.invalid("stuck", "--silent is more than the recording's processes: it has {count}")
+  }
+
+  var rng = random.new(options.seed)
+  examine(options, count, recorded.samples.size, edit rng, (process, sample) => {
+    recorded.stack_at(process, sample)
+  })
+}
+
+fn read_recording(path: Path?) -> Recording {
+  bytes = io.reader_or_stdin(path).read_all()
+  stack_file.parse(bytes.utf8() else fail stack_file.BadFile.not_utf8)
+}
+
+fn take_samples(options: Options) -> Run {
+  file = options.stacks else return examine_made_up_job(options)
+  examine_recording(options, read_recording(file.path()))
 }
 
 fn main() -> u8 {
   options = cli.read<Options>("stuck") catch e { return cli.report(e) }
-  text = examine(options) catch e { return cli.report(e) }
+  run = take_samples(options) catch e {
+    return match e {
+      cli.Error(refusal) => cli.report(refusal)
+      io.Error(reason) => io.report(2, "stuck: can't read the recording: {reason}")
+      stack_file.BadFile(reason) => io.report(2, "stuck: {reason}")
+    }
+  }
+
+  room = Room { groups: options.groups, ranges: options.ranges }
+  text = summary.write(run.plan, run.outcome, room, options.every_sample)
   io.with_stdout(add => add(text)) catch e {
     return io.report(1, "stuck: the output is incomplete: {e}")
   }

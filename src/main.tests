@@ -1,6 +1,6 @@
 // These tests run the real main on a simulated machine.
 import random
-import server/scenarios { CommandResult, run_command }
+import server/scenarios { CommandResult, run_command, write_file }
 import ./helpers { expand, number, read_picture }
 
 fn with_tool(scene: fn()) { scenarios.run(main, autostart: false, scene) }
@@ -280,4 +280,51 @@ const one_lost_output: Str = embed "../test/one_lost.out"
 
 test "even one lost message is reported" with scenarios {
   check_output("-n 4 --loss 3 --seed 2", one_lost_output)
+}
+
+const ocean_recording: Str = embed "../test/ocean.txt"
+const ocean_output: Str = embed "../test/ocean.out"
+
+test "a recorded hang, from a file or standard input" with scenarios {
+  with_tool(() => {
+    expected = CommandResult { stdout: ocean_output }
+    write_file("hang.txt", ocean_recording)
+    expect run_command("--stacks hang.txt --delay 0ms") == expected
+    expect run_command("--stacks - --delay 0ms", ocean_recording) == expected
+  })
+}
+
+fn check_refused(arguments: Str, input: [u8], complaint: Str) {
+  result = run_command(arguments, input)
+  expect result.exit_code == 2 and result.stdout == ""
+  expect result.stderr.starts_with("stuck: ") and result.stderr.contains(complaint)
+}
+
+const mixed_dumps = "# two dumps got mixed\nprocesses 8\n\nsample\n0-5 main;solve\n"
+  + "7,5-6 main;solve\n8 main\nsample\n0-7 main\n"
+
+test "a bad recording is refused, with what's wrong" with scenarios {
+  with_tool(() => {
+    write_file("bad.txt", mixed_dumps)
+    check_refused("--stacks bad.txt", "", "line 6: process 5 is listed twice in one sample")
+    check_refused("--stacks absent.txt", "", "absent.txt")
+    check_refused("--stacks -", "processes 8\n", "no sample")
+    check_refused("--stacks -", concat(["processes 8\nsample\n# ", [0xff]]), "UTF-8")
+  })
+}
+
+test "a made-up job's options are refused with a recording, even at their defaults" with scenarios {
+  option = each("-n 4096", "--processes 4096", "--job ring", "--samples 5")
+  with_tool(() => {
+    check_refused("--stacks - {option}", "processes 4096\nsample\n0-4095 main\n", "--stacks")
+  })
+}
+
+test "faults go by the recording's size" with scenarios {
+  (option, most) = each(("--silent", 8), ("--crash", 6), ("--crashes", 6))
+  input = "processes 8\nsample\n0-7 main\n"
+  with_tool(() => {
+    expect run_command("--stacks - --fanout 2 {option} {most}", input).exit_code == 0
+    check_refused("--stacks - --fanout 2 {option} {most + 1}", input, "has {most}")
+  })
 }

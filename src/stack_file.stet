@@ -39,13 +39,14 @@ fn Mistake.message(self) -> LogLine {
   }
 }
 
-pub type BadFile = bad_line(number: Int, Mistake) | no_sample
+pub type BadFile = bad_line(number: Int, Mistake) | no_sample | not_utf8
 
 pub BadFile is Shown {
   fn text(self) -> LogLine {
     match self {
       :bad_line(number, mistake) => "line {number}: {mistake.message()}"
       :no_sample => "the recording has no sample"
+      :not_utf8 => "the recording isn't UTF-8"
     }
   }
 }
