@@ -17,6 +17,7 @@ import ./summary
 // Merges the call stacks of a made-up or recorded job, and shows which processes are stuck.
 data Options {
   stacks: cli.FileOrDash?,  // examine this recording, and not a made-up job
+  from: Positive?,          // skip the recording's samples before this one
   job: job.Kind?,           // what goes wrong in the made-up job (ring by default)
   processes: Positive?,     // how many processes it has (4096 by default)
   fanout: Fanout = 16,      // how many children a collector starts with
@@ -32,11 +33,14 @@ data Options {
   every_sample: Bool,       // draw each sample's tree, and not just the last
 }
   where stacks is none or (job is none and processes is none and samples is none),
-    "--job, -n and --samples can't be used with --stacks"
+    "--job, -n and --samples can't be used with --stacks",
+    from is none or stacks is not none, "--from needs --stacks"
 
 Options is cli.Cli {
   job as "--job", processes as "-n --processes", crash as "--crash NUMBER"
 }
+
+fn Options.first_sample(self) -> Positive { @from else 1 }
 
 data Run { plan: Plan, outcome: Outcome }
 
@@ -94,7 +98,13 @@ fn examine_made_up_job(options: Options) -> Run {
   })
 }
 
-fn examine_recording(options: Options, recorded: Recording) -> Run {
+fn examine_recording(options: Options, take whole: Recording) -> Run {
+  last = whole.samples.size
+  recorded = whole.starting_at(options.first_sample()) else fail cli.invalid(
+    "stuck",
+    "--from names a sample that isn't there: the recording has {last}",
+  )
+
   count = recorded.process_count
   if options.silent > count {
     fail cli.invalid("stuck", "--silent is more than the recording's processes: it has {count}")
@@ -127,7 +137,7 @@ fn main() -> u8 {
   }
 
   room = Room { groups: options.groups, ranges: options.ranges }
-  text = summary.write(run.plan, run.outcome, room, options.every_sample)
+  text = summary.write(run.plan, run.outcome, room, options.every_sample, options.first_sample())
   io.with_stdout(add => add(text)) catch e {
     return io.report(1, "stuck: the output is incomplete: {e}")
   }

@@ -328,3 +328,32 @@ test "faults go by the recording's size" with scenarios {
     check_refused("--stacks - --fanout 2 {option} {most + 1}", input, "has {most}")
   })
 }
+
+const late_hang_recording: Str = embed "../test/late_hang.txt"
+const late_hang_output: Str = embed "../test/late_hang.out"
+
+test "skipped samples count for nothing, and the rest keep their numbers" with scenarios {
+  arguments = "--stacks - --from 3 --every-sample --fanout 3 --delay 0ms"
+  with_tool(() => {
+    expect run_command(arguments, late_hang_recording) == CommandResult { stdout: late_hang_output }
+  })
+}
+
+test "skipped samples are still checked" with scenarios {
+  with_tool(() => {
+    write_file("bad.txt", mixed_dumps)
+    check_refused("--stacks bad.txt --from 2", "", "line 6")
+  })
+}
+
+test "--from has to name one of a recording's samples" with scenarios {
+  with_tool(() => {
+    check_refused(
+      each("--from 1", "--stacks - --from 0", "--stacks - --from 6"),
+      late_hang_recording,
+      "--from",
+    )
+    last = run_command("--stacks - --from 5", late_hang_recording).stdout
+    expect last.starts_with("Took 1 sample of") and last.contains("\nSample 5: 8 reported")
+  })
+}

@@ -11,6 +11,13 @@ pub fn Recording.stack_at(self, process: Size, sample: Size) -> Stack? {
   (try @samples.get(sample - 1)).stack_of(process)
 }
 
+// Drops the samples before `first`, which becomes sample 1. Returns none if there's no such sample.
+pub fn Recording.starting_at(take self, first: Positive) -> Recording? {
+  if first > @samples.size { return none }
+  @samples.remove_range(0, first - 1)
+  self
+}
+
 // A line with many ranges makes many listings, which share its stack.
 type Listing { span: Span, stack: Frozen<Stack> }
 

@@ -1,18 +1,26 @@
 // Words what a run found.
 import ./calls { Group }
 import ./diagnosis { Diagnosis, Pick }
+import ./layout { Positive }
 import ./picture { Room }
 import ./ranges { Ranges }
 import ./sample { Sample }
 import ./simulation { Outcome, Plan }
 
-// Draws the last sample, or all of them, and follows that with the findings.
-pub fn write(plan: Plan, outcome: Outcome, room: Room, draws_every_sample: Bool) -> Text {
+// Draws the last sample, or all of them, and follows that with the findings. Their headings count
+// from `first_number`.
+pub fn write(
+  plan: Plan,
+  outcome: Outcome,
+  room: Room,
+  draws_every_sample: Bool,
+  first_number: Positive = 1,
+) -> Text {
   found = diagnosis.diagnose(outcome)
   var sections: List<Text> = [overview(plan, outcome, room)]
   for index, sample in outcome.samples {
     if draws_every_sample or index == outcome.samples.size - 1 {
-      sections.push(sample_section(index + 1, sample, found.suspects(), room))
+      sections.push(sample_section(first_number + index, sample, found.suspects(), room))
     }
   }
 
