@@ -31,6 +31,7 @@ data Options {
   groups: Positive = 10,    // how many groups to show in a tree or a list
   ranges: Positive = 4,     // how many ranges to show in a label
   every_sample: Bool,       // draw each sample's tree, and not just the last
+  save: cli.FileOrDash?,    // save the samples as a recording, or with -, print just that
 }
   where stacks is none or (job is none and processes is none and samples is none),
     "--job, -n and --samples can't be used with --stacks",
@@ -134,6 +135,16 @@ fn main() -> u8 {
       io.Error(reason) => io.report(2, "stuck: can't read the recording: {reason}")
       stack_file.BadFile(reason) => io.report(2, "stuck: {reason}")
     }
+  }
+
+  // Saving comes first, so that a reader who stops early, as `| head` does, can't prevent it.
+  if options.save is some(file) {
+    saved = stack_file.write(run.plan.layout.process_count, run.outcome.samples)
+    io.save_or_print(file.path(), add => add(saved)) catch e {
+      return io.report(1, "stuck: can't save the recording: {e}")
+    }
+
+    if file.path() is none { return 0 }
   }
 
   room = Room { groups: options.groups, ranges: options.ranges }

@@ -1,6 +1,6 @@
 // These tests run the real main on a simulated machine.
 import random
-import server/scenarios { CommandResult, run_command, write_file }
+import server/scenarios { CommandResult, read_file, run_command, write_file }
 import ./helpers { expand, number, read_picture }
 
 fn with_tool(scene: fn()) { scenarios.run(main, autostart: false, scene) }
@@ -355,5 +355,68 @@ test "--from has to name one of a recording's samples" with scenarios {
     )
     last = run_command("--stacks - --from 5", late_hang_recording).stdout
     expect last.starts_with("Took 1 sample of") and last.contains("\nSample 5: 8 reported")
+  })
+}
+
+const messy_recording = "processes 9\nsample\n0-8 main;setup\nsample\n8,2 main ; b\n7,5,3 main;a\n"
+  + "4 main;a\n0 main;b\nsample\nsample\n5-8,0-4 main\n"
+
+const tidy_recording = "processes 9\nsample\n0,2,8 main;b\n3-5,7 main;a\nsample\nsample\n0-8 main\n"
+
+test "a saved recording has a whole line for each group, lowest process first" with scenarios {
+  arguments = "--stacks messy.txt --from 2 --fanout 2 --crashes 4 --groups 1 --ranges 1 --save -"
+  with_tool(() => {
+    write_file("messy.txt", messy_recording)
+    expect run_command(arguments) == CommandResult { stdout: tidy_recording }
+  })
+}
+
+const read_back_output: Str = embed "../test/read_back.out"
+
+test "a made-up run can be saved, and looked at again" with scenarios {
+  with_tool(() => {
+    write_file("run.txt", "an older file\n")
+    expect run_command("--job deadlock -n 9 --loss 65 --seed 3 --save run.txt")
+      == CommandResult { stdout: whole_group_output }
+    expect run_command("--stacks run.txt --every-sample --delay 0ms")
+      == CommandResult { stdout: read_back_output }
+  })
+}
+
+test "missing processes aren't saved" with scenarios {
+  with_tool(() => {
+    expect run_command("--stacks - --silent 5000 --save -", "processes 5000\nsample\n0-4999 main\n")
+      == CommandResult { stdout: "processes 5000\nsample\n" }
+  })
+}
+
+test "the file that's being read is replaced whole, or not at all" with scenarios {
+  arguments = "--stacks run.txt --from 2 --save run.txt"
+  with_tool(() => {
+    write_file("run.txt", messy_recording)
+    if each(true, false) {
+      scenarios.check_all_or_nothing(arguments)
+    } else {
+      expect run_command(arguments).exit_code == 0
+      expect read_file("run.txt") == tidy_recording
+    }
+  })
+}
+
+test "a refused run saves nothing" with scenarios {
+  arguments =
+    each("--stacks -", "--stacks run.txt --from 5", "--stacks run.txt --silent 10", "--crashes 273")
+  with_tool(() => {
+    write_file("run.txt", messy_recording)
+    check_refused("{arguments} --save run.txt", mixed_dumps, "")
+    expect read_file("run.txt") == messy_recording
+  })
+}
+
+test "a failure to save exits with 1" with scenarios {
+  with_tool(() => {
+    result = run_command("-n 4 --save absent/run.txt")
+    expect result.exit_code == 1 and result.stdout == ""
+    expect result.stderr.starts_with("stuck: can't save the recording")
   })
 }

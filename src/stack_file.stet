@@ -1,8 +1,9 @@
 // The text that a recording is kept in.
-import ./calls { Stack }
+import ./calls { Group, Stack }
 import ./layout { Positive }
 import ./ranges { Span }
 import ./recording { Recording, Roster }
+import ./sample { Sample }
 
 const max_calls = 1000
 const blanks = ascii_set(" \t")
@@ -121,4 +122,24 @@ fn parse_stack(names: Str) -> Stack {
   }
 
   stack
+}
+
+// Writes the samples in full, so that `parse` gives them back.
+pub fn write(process_count: Positive, samples: [Sample]) -> Text {
+  var text = "processes {process_count}\n"
+  for sample in samples {
+    text.add("sample\n")
+    for group in saved_groups(sample) {
+      label = group.processes.label(group.processes.spans.size)
+      text.add("{label} {group.stack.join(";")}\n")
+    }
+  }
+
+  text
+}
+
+fn saved_groups(sample: Sample) -> List<Group> {
+  var groups = sample.tree.groups()
+  groups.sort_by(group => group.processes.lowest() else panic("a group is never empty"))
+  groups
 }
