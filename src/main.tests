@@ -1,7 +1,7 @@
 // These tests run the real main on a simulated machine.
 import random
 import server/scenarios { CommandResult, read_file, run_command, write_file }
-import ./helpers { expand, number, read_picture }
+import ./helpers { expand, number, numbers_where, read_picture }
 
 fn with_tool(scene: fn()) { scenarios.run(main, autostart: false, scene) }
 
@@ -418,5 +418,92 @@ test "a failure to save exits with 1" with scenarios {
     result = run_command("-n 4 --save absent/run.txt")
     expect result.exit_code == 1 and result.stdout == ""
     expect result.stderr.starts_with("stuck: can't save the recording")
+  })
+}
+
+// Stacks that share calls, or that look like other parts of a recording.
+table Trail | calls: Str {
+  plain     | "main"
+  deeper    | "main;solve"
+  spaced    | "main;f(int,  char);é\u{a0}"
+  comment   | "# 1;sample"
+  numeric   | "0-5,7 main;processes 8"
+}
+
+// Where each process is in each of three samples.
+type Trails = List<[Trail?; 3]> where 1 <= it.size <= 16
+
+// Gives each process its own line, in any order.
+fn recording_of(trails: Trails, seed: Int) -> Text {
+  var rng = random.new(seed), text = "processes {trails.size}\n"
+  for index in 0..3 {
+    var order = numbers_where(trails.size, _ => true)
+    rng.shuffle(edit order)
+    text.add("sample\n")
+    for p in order {
+      if trails[p][index] is some(trail) { text.add("{p} {trail.calls}\n") }
+    }
+  }
+
+  text
+}
+
+// Reads a tidy recording without the program's parser, into each sample's processes and stacks.
+fn entries_in(recording: Str) -> List<List<(Int, Text)>> {
+  var samples = List<List<(Int, Text)>>()
+  for line in recording.lines()[1..] {
+    (label, some(calls)) = line.cut(' ') else {
+      samples.push([])
+      continue
+    }
+
+    for p in expand(label) { samples[samples.size - 1].push((p, calls)) }
+  }
+
+  samples.map(entries => entries.sorted())
+}
+
+fn saved_from(recording: Str, arguments: Str) -> Text {
+  result = run_command("--stacks - --save - {arguments}", recording)
+  expect result.exit_code == 0 and result.stderr == ""
+  result.stdout
+}
+
+fn with_crashes(trails: Trails, wanted: u8, seed: Int) -> Text {
+  count = Int(wanted) % (Layout.new(trails.size, 2).collector_count() + 1)
+  "--fanout 2 --crashes {count} --seed={seed}"
+}
+
+test "with no loss and short delays, the samples have all that the recording lists" (
+  trails: Trails,
+  crashes: u8,
+  seed: Int,
+) with scenarios {
+  (first, delay) = each((1, "199ms"), (2, "10ms"), (3, "0ms"))
+  given = recording_of(trails, seed)
+  with_tool(() => {
+    saved =
+      saved_from(given, "--from {first} --delay {delay} {with_crashes(trails, crashes, seed)}")
+    expect entries_in(saved) == entries_in(given)[first - 1..]
+  })
+}
+
+test "whatever goes wrong, what's saved is true to the recording, and reads back" (
+  trails: Trails,
+  crashes: u8,
+  loss: Percent,
+  delay: u8,
+  seed: Int,
+) with scenarios {
+  trouble = "--loss {loss} --delay {3 * Int(delay)}ms --silent {each(0, 1)}"
+  given = recording_of(trails, seed)
+  with_tool(() => {
+    saved = saved_from(given, "{trouble} {with_crashes(trails, crashes, seed)}")
+    expect entries_in(saved).size == 3
+    for index, entries in entries_in(saved) {
+      expect Set.of(entries_in(given)[index]).has_all(Set.of(entries))
+    }
+
+    expect saved_from(saved, "") == saved
   })
 }

@@ -89,3 +89,9 @@ test "the largest job is checked without going through its processes" {
   text = "processes 2147483647\nsample\n0-2147483646 main\n2147483646 main"
   expect parse(text) fails BadFile.bad_line(4, :listed_twice(2_147_483_646))
 }
+
+test "any stack that can be read is the same after it's saved and read again" (names: List<Text>) {
+  given = parse_stack(names.join(";")) catch _ { return }
+  saved = write(2, [Sample.new(2, calls.of_stack(1, given))])
+  expect stacks_in(saved) == [[none, given]]
+}
