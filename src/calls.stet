@@ -4,7 +4,8 @@ import ./ranges { Ranges }
 // A process's active calls, outermost first.
 pub type Stack = List<Text>
 
-pub data Call { frame: Text, tree: CallTree }
+// Trees share their branches, so a merge or a report doesn't copy what it leaves alone.
+pub data Call { frame: Text, tree: Frozen<CallTree> }
 
 pub type CallTree {
   pub readonly processes: Ranges,  // all whose stacks reach this branch
@@ -111,7 +112,7 @@ pub fn of_stack(process: Size, stack: [Text]) -> CallTree {
 
   processes = ranges.single(process)
   [frame, ..] = stack else return CallTree { processes, ending: processes, calls: [] }
-  call = Call { frame, tree: of_stack(process, stack[1..]) }
+  call = Call { frame, tree: Frozen.of(of_stack(process, stack[1..])) }
   CallTree { processes, ending: ranges.empty(), calls: [call] }
 }
 
@@ -142,7 +143,9 @@ pub fn CallTree.without(self, gone: Ranges) -> CallTree {
     }
 
     tree = call.tree.without(gone_here)
-    if not tree.processes.is_empty() { calls.push(Call { frame: call.frame, tree }) }
+    if not tree.processes.is_empty() {
+      calls.push(Call { frame: call.frame, tree: Frozen.of(tree) })
+    }
   }
 
   CallTree { processes: @processes.minus(gone_here), ending: @ending.minus(gone_here), calls }
@@ -189,7 +192,7 @@ fn add_call(edit calls: List<Call>, call: Call) {
   }
 
   if calls.find_where(other => other.frame == call.frame) is some(at) {
-    calls[at].tree = join(calls[at].tree, call.tree)
+    calls[at].tree = Frozen.of(join(calls[at].tree, call.tree))
   } else {
     calls.push(call)
   }
@@ -245,7 +248,9 @@ fn Call.groups(self) -> List<Group> {
   claim every p: Int { @tree.processes.holds(p) == is_grouped(result, p) }
   claim every p: Int { times_grouped(result, p) <= 1 }
 
-  @tree.groups().map(group => Group { ..group, stack: [@frame] + group.stack })
+  var groups = @tree.groups()
+  for edit group in groups { group.stack.insert(0, @frame) }
+  groups
 }
 
 pub spec fn is_grouped(groups: [Group], p: Int) -> Bool {

@@ -1,0 +1,32 @@
+#!/bin/sh
+# Runs the built program, $PROGRAM, on large recordings.
+set -eu
+
+# Writes five samples with a line for each of $1 processes, out of order. $2 is an awk expression
+# for the stack of process p in sample s, which may use `deep`, a run of 999 calls.
+record() {
+  awk -v n="$1" 'BEGIN {
+    deep = "main"
+    for (i = 1; i < 999; i++) deep = deep ";f"
+    print "processes " n
+    for (s = 1; s <= 5; s++) {
+      print "sample"
+      for (i = 0; i < n; i++) { p = (i * 7919 + s) % n; print p " " '"$2"' }
+    }
+  }' > stacks
+}
+
+examine() {
+  timeout 60 "$PROGRAM" "$@" > out || { echo "'$*' failed, or took over a minute"; exit 1; }
+}
+
+expect_line() {
+  grep -qxF -- "$1" out || { echo "expected the line '$1', but got:"; cat out; exit 1; }
+}
+
+# The deepest stacks are merged, saved and read back.
+record 1000 'deep ";g" p'
+examine --stacks stacks --save saved
+expect_line 'Across the samples: 0 moved, 1,000 never moved.'
+examine --stacks - --save - < saved
+cmp out saved
