@@ -24,11 +24,11 @@ pub spec fn reaches(calls: [Call], p: Int) -> Bool {
   any call in calls { call.tree.processes.holds(p) }
 }
 
-// No two calls have the same frame, or a process in common.
+// The calls are in order of their frames, and no two have the same frame, or a process in common.
 pub spec fn are_apart(calls: [Call]) -> Bool {
   every i in 0..calls.size {
     every j in 0..i {
-      calls[i].frame != calls[j].frame and every p: Int {
+      calls[j].frame < calls[i].frame and every p: Int {
         not (calls[i].tree.processes.holds(p) and calls[j].tree.processes.holds(p))
       }
     }
@@ -162,40 +162,36 @@ fn join(a: CallTree, b: CallTree) -> CallTree {
     result.ends_at(stack, p) == (a.ends_at(stack, p) or b.ends_at(stack, p))
   }
 
-  var calls = copy a.calls
-  for at, call in b.calls {
-    invariant every p: Int {
-      reaches(calls, p) == (reaches(a.calls, p) or reaches(b.calls[..at], p))
-    }
-
-    invariant every stack: [Text], p: Int {
-      leads_to(calls, stack, p)
-        == (leads_to(a.calls, stack, p) or leads_to(b.calls[..at], stack, p))
-    }
-
-    add_call(edit calls, call)
-  }
-
+  calls = join_calls(a.calls, b.calls)
   CallTree { processes: a.processes.union(b.processes), ending: a.ending.union(b.ending), calls }
 }
 
-fn add_call(edit calls: List<Call>, call: Call) {
-  proved require are_apart(calls)
-  proved require every p: Int { not (reaches(calls, p) and call.tree.processes.holds(p)) }
-  claim are_apart(calls)
-  claim every p: Int {
-    reaches(calls, p) == (reaches(old calls, p) or call.tree.processes.holds(p))
-  }
-
+// Goes through both lists once, since every process of a recorded job may have its own call.
+fn join_calls(a: [Call], b: [Call]) -> List<Call> {
+  proved require are_apart(a) and are_apart(b)
+  proved require every p: Int { not (reaches(a, p) and reaches(b, p)) }
+  claim are_apart(result)
+  claim every p: Int { reaches(result, p) == (reaches(a, p) or reaches(b, p)) }
   claim every stack: [Text], p: Int {
-    leads_to(calls, stack, p) == (leads_to(old calls, stack, p) or call.leads_to(stack, p))
+    leads_to(result, stack, p) == (leads_to(a, stack, p) or leads_to(b, stack, p))
   }
 
-  if calls.find_where(other => other.frame == call.frame) is some(at) {
-    calls[at].tree = Frozen.of(join(calls[at].tree, call.tree))
-  } else {
-    calls.push(call)
+  var calls = List<Call>(), i = 0, j = 0
+  while i < a.size or j < b.size {
+    if j == b.size or (i < a.size and a[i].frame < b[j].frame) {
+      calls.push(a[i])
+      i += 1
+    } else if i == a.size or b[j].frame < a[i].frame {
+      calls.push(b[j])
+      j += 1
+    } else {
+      calls.push(Call { frame: a[i].frame, tree: Frozen.of(join(a[i].tree, b[j].tree)) })
+      i += 1
+      j += 1
+    }
   }
+
+  calls
 }
 
 // Merges two trees. A process that's in both keeps its stack from this one.
@@ -293,28 +289,31 @@ pub fn CallTree.agreeing(self, other: CallTree) -> Ranges {
     result.holds(p) == (@processes.holds(p) and other.ends_at(@stack_of(p), p))
   }
 
-  var same = @ending.intersection(other.ending)
+  var same: List<Ranges> = [@ending.intersection(other.ending)]
   for at, call in @calls {
     invariant every p: Int {
-      if same.holds(p) { @ending.holds(p) or reaches(@calls[..at], p) }
+      if ranges.any_holds(same, p) { @ending.holds(p) or reaches(@calls[..at], p) }
     }
 
     invariant every p: Int {
-      if @ending.holds(p) { same.holds(p) == other.ending.holds(p) }
+      if @ending.holds(p) { ranges.any_holds(same, p) == other.ending.holds(p) }
     }
 
     invariant every p: Int {
-      if reaches(@calls[..at], p) { same.holds(p) == other.ends_at(@stack_of(p), p) }
+      if reaches(@calls[..at], p) { ranges.any_holds(same, p) == other.ends_at(@stack_of(p), p) }
     }
 
     invariant every stack: [Text], p: Int {
-      if leads_to(@calls[..at], stack, p) { same.holds(p) == other.ends_at(stack, p) }
+      if leads_to(@calls[..at], stack, p) { ranges.any_holds(same, p) == other.ends_at(stack, p) }
     }
 
-    if other.calls.first_where(each => each.frame == call.frame) is some(twin) {
-      same = same.union(call.tree.agreeing(twin.tree))
-    }
+    if other.call_named(call.frame) is some(twin) { same.push(call.tree.agreeing(twin.tree)) }
   }
 
-  same
+  ranges.union_of(same)
+}
+
+fn CallTree.call_named(self, frame: Str) -> read Call? {
+  call = try @calls.get(@calls.partition_point(each => each.frame < frame))
+  if call.frame == frame { call } else { none }
 }

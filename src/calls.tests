@@ -11,9 +11,9 @@ test "shared calls are stored once, with the ranges of all that pass through" {
   [main] = tree.calls else panic("expected one outermost call")
   expect main.tree.processes.label(9) == "0-3,5"
   expect main.tree.calls.map(call => "{call.frame} {call.tree.processes.label(9)}")
-    == ["solve 0-2,5", "barrier 3"]
+    == ["barrier 3", "solve 0-2,5"]
   expect tree.groups().map(group => "{group.stack.join(" ")}: {group.processes.label(9)}")
-    == ["main solve: 2", "main solve barrier: 0-1,5", "main barrier: 3"]
+    == ["main barrier: 3", "main solve: 2", "main solve barrier: 0-1,5"]
 }
 
 test "a merge lists each process once, with its stack from the first tree that has it" (

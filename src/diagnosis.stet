@@ -270,7 +270,5 @@ fn pick(reason: Reason, taken: Ranges, missing: Ranges) -> Pick? {
 pub fn Diagnosis.suspects(self) -> Ranges {
   claim every p: Int { result.holds(p) == is_grouped(@unusual, p) }
 
-  var suspects = ranges.empty()
-  for group in @unusual { suspects = suspects.union(group.processes) }
-  suspects
+  ranges.union_of(@unusual.map(group => group.processes))
 }

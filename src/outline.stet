@@ -67,8 +67,7 @@ pub fn shorten(tree: CallTree, suspects: Ranges, max_groups: Size) -> Outline {
     )
   )
 
-  var shown = ranges.empty()
-  for group in ranked.first_items(max_groups) { shown = shown.union(group.processes) }
+  shown = ranges.union_of(ranked.first_items(max_groups).map(group => group.processes))
   outline_of(tree, [], shown)
 }
 

@@ -48,6 +48,19 @@ pub fn of_numbers(numbers: [Size]) -> Ranges {
   of_numbers(numbers[..numbers.size / 2]).union(of_numbers(numbers[numbers.size / 2..]))
 }
 
+pub spec fn any_holds(sets: [Ranges], n: Int) -> Bool {
+  any set in sets { set.holds(n) }
+}
+
+// This goes by halves too.
+pub fn union_of(sets: [Ranges]) -> Ranges {
+  claim every n: Int { result.holds(n) == any_holds(sets, n) }
+
+  if sets.is_empty() { return empty() }
+  if sets.size == 1 { return sets[0] }
+  union_of(sets[..sets.size / 2]).union(union_of(sets[sets.size / 2..]))
+}
+
 pub fn Ranges.is_empty(self) -> Bool {
   claim result == every n: Int { not @holds(n) }
 
@@ -169,6 +182,9 @@ pub fn Ranges.minus(self, other: Ranges) -> Ranges {
     } else if j == other.spans.size or span.to <= other.spans[j].from {
       left.extend(Span { from, to: span.to })
       done = span.to
+    } else if other.spans[j].to <= from {
+      // Searching keeps a small set from paying for each span of a large one.
+      j = other.spans.partition_point(hole => hole.to <= from)
     } else {
       hole = other.spans[j]
       if from < hole.from { left.extend(Span { from, to: hole.from }) }

@@ -31,3 +31,9 @@ test "a shortened label counts the numbers that it leaves out" {
 test "large numbers are written in full" {
   expect set_of([999, 1000, 1001, 4095, 2_147_483_646]).label(3) == "999-1001,4095,2147483646"
 }
+
+test "a union of many sets has the numbers of them all" (lists: List<List<Small>>) {
+  numbers = lists.map(list => list.map(n => Int(n)))
+  expect members(union_of(numbers.map(list => set_of(list))))
+    == numbers_where(24, n => numbers.any(list => list.has(n)))
+}

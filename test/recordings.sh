@@ -21,7 +21,7 @@ examine() {
 }
 
 expect_line() {
-  grep -qxF -- "$1" out || { echo "expected the line '$1', but got:"; cat out; exit 1; }
+  grep -qxF -- "$1" out || { echo "expected the line '$1', but got:"; head -c 4000 out; exit 1; }
 }
 
 # The deepest stacks are merged, saved and read back.
@@ -30,3 +30,10 @@ examine --stacks stacks --save saved
 expect_line 'Across the samples: 0 moved, 1,000 never moved.'
 examine --stacks - --save - < saved
 cmp out saved
+
+# No two stacks are the same, and every other process moves, so no two of a kind make a range.
+record 100000 '"main;f" p "_" (p % 2 * s)'
+examine --stacks stacks --groups 100000 --save saved
+expect_line 'Across the samples: 50,000 moved, 50,000 never moved.'
+LC_ALL=C sort stacks > expected
+LC_ALL=C sort saved | cmp expected -
