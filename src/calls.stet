@@ -178,6 +178,16 @@ fn join_calls(a: [Call], b: [Call]) -> List<Call> {
 
   var calls = List<Call>(), i = 0, j = 0
   while i < a.size or j < b.size {
+    invariant are_apart(calls)
+    invariant every call in calls {
+      (i == a.size or call.frame < a[i].frame) and (j == b.size or call.frame < b[j].frame)
+    }
+
+    invariant every p: Int { reaches(calls, p) == (reaches(a[..i], p) or reaches(b[..j], p)) }
+    invariant every stack: [Text], p: Int {
+      leads_to(calls, stack, p) == (leads_to(a[..i], stack, p) or leads_to(b[..j], stack, p))
+    }
+
     if j == b.size or (i < a.size and a[i].frame < b[j].frame) {
       calls.push(a[i])
       i += 1

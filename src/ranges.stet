@@ -185,6 +185,7 @@ pub fn Ranges.minus(self, other: Ranges) -> Ranges {
     } else if other.spans[j].to <= from {
       // Searching keeps a small set from paying for each span of a large one.
       j = other.spans.partition_point(hole => hole.to <= from)
+      done = from
     } else {
       hole = other.spans[j]
       if from < hole.from { left.extend(Span { from, to: hole.from }) }
