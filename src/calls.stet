@@ -183,7 +183,10 @@ fn join_calls(a: [Call], b: [Call]) -> List<Call> {
       (i == a.size or call.frame < a[i].frame) and (j == b.size or call.frame < b[j].frame)
     }
 
-    invariant every p: Int { reaches(calls, p) == (reaches(a[..i], p) or reaches(b[..j], p)) }
+    invariant every p: Int {
+      reaches(calls, p) == (reaches(a[..i], p) or reaches(b[..j], p))
+    }
+
     invariant every stack: [Text], p: Int {
       leads_to(calls, stack, p) == (leads_to(a[..i], stack, p) or leads_to(b[..j], stack, p))
     }

@@ -100,6 +100,22 @@ fn examine_made_up_job(options: Options) -> Run {
 }
 
 fn examine_recording(options: Options, take whole: Recording) -> Run {
+  // Just the samples from `--from` on are taken, and each lists a process only under the stack that
+  // the recording gives it under that sample's number.
+  claim if succeeds {
+    options.first_sample() + result.outcome.samples.size == (old whole).samples.size + 1
+  }
+
+  claim if succeeds {
+    every index, sample in result.outcome.samples {
+      every stack: [Text], p: Int {
+        if sample.tree.ends_at(stack, p) {
+          (old whole).gives(options.first_sample() + index, stack, p)
+        }
+      }
+    }
+  }
+
   last = whole.samples.size
   recorded = whole.starting_at(options.first_sample()) else fail cli.invalid(
     "stuck",
@@ -128,6 +144,10 @@ fn take_samples(options: Options) -> Run {
 }
 
 fn main() -> u8 {
+  // A run that's refused saves nothing.
+  claim before io.save_or_print(_, _) { take_samples returned _ }
+  claim never uses files except [files.read, io.save_or_print]
+
   options = cli.read<Options>("stuck") catch e { return cli.report(e) }
   run = take_samples(options) catch e {
     return match e {

@@ -139,6 +139,18 @@ pub fn write(process_count: Positive, samples: [Sample]) -> Text {
 }
 
 fn saved_groups(sample: Sample) -> List<Group> {
+  // Each process that reported is saved once, under its own stack, and no other process is.
+  claim every p: Int {
+    sample.tree.processes.holds(p) == calls.is_grouped(result, p)
+  }
+
+  claim every p: Int { calls.times_grouped(result, p) <= 1 }
+  claim every group in result {
+    every p: Int {
+      group.processes.holds(p) == sample.tree.ends_at(group.stack, p)
+    }
+  }
+
   var groups = sample.tree.groups()
   groups.sort_by(group => group.processes.lowest() else panic("a group is never empty"))
   groups
