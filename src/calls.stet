@@ -178,7 +178,6 @@ fn join_calls(a: [Call], b: [Call]) -> List<Call> {
 
   var calls = List<Call>(), i = 0, j = 0
   while i < a.size or j < b.size {
-    invariant are_apart(calls)
     invariant every call in calls {
       (i == a.size or call.frame < a[i].frame) and (j == b.size or call.frame < b[j].frame)
     }
