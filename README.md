@@ -1,9 +1,9 @@
 # Where Everyone Is Stuck
 
-A job hangs on four thousand processors. This command makes up such a job, and has a tree of
-collectors merge its call stacks on the way up, over a simulated network. The collectors compare
-successive samples, and adopt the children of any that crash. It prints the merged call tree, the
-unusual groups that never moved, and a few processes to debug.
+A job hangs on four thousand processors. This command makes up such a job, or reads a recording of
+yours, and has a tree of collectors merge its call stacks on the way up, over a simulated network.
+The collectors compare successive samples, and adopt the children of any that crash. It prints the
+merged call tree, the unusual groups that never moved, and a few processes to debug.
 
 ## Running it
 `stet build` writes the program to tmp/main.
@@ -54,9 +54,64 @@ tmp/main --help
 ```
 
 The same options give the same run, and `--seed` gives another. 4,096 processes take under a tenth
-of a second, 100,000 about 3 seconds, and a million about 45 seconds and 850 MB. A slow
+of a second, 100,000 about 3 seconds, and a million about 35 seconds and 950 MB. A slow
 network costs more, since every repeated answer is compared: `--delay 1s` takes 15 to 20 times as
 long.
+
+## Examining your own job
+`--stacks FILE` reads a recording in UTF-8, and `--stacks -` reads standard input. A process that
+moves and then hangs is "still moving", so skip the samples from before the hang with `--from`.
+
+```
+$ cat hang.txt
+# a checkpoint that never finishes
+processes 8
+sample
+0-7 main;setup
+sample
+0-5,7 main;solve;MPI_Allreduce
+6 main;checkpoint;fsync
+sample
+0-5,7 main;solve;MPI_Allreduce
+6 main;checkpoint;fsync
+$ tmp/main --stacks hang.txt --from 2
+Took 2 samples of 8 processes through 0 collectors, in 38ms of simulated time.
+
+Sample 3: 8 reported, 0 missing
+  8  main  [0-7]
+  7  ├─ solve > MPI_Allreduce  [0-5,7]
+  1  └─ checkpoint > fsync  [6]  ← stuck
+
+Across the samples: 0 moved, 8 never moved.
+
+Unusual groups that never moved (of up to 2 processes):
+  1 process  [6]  main > checkpoint > fsync
+
+Never moved, but too common to be unusual:
+  7 processes  [0-5,7]  main > solve > MPI_Allreduce
+
+Processes to debug:
+  6: stuck in checkpoint > fsync
+  0: waiting in solve > MPI_Allreduce (one of 7)
+```
+
+- `processes N` comes first, and each `sample` begins the next sample, counting from 1.
+- A stack's line has numbers and ranges joined by commas, then spaces or tabs, then 1 to 1,000 calls
+  joined by `;`, outermost first. A name can't be empty, or have an ASCII control character.
+- A sample lists a process at most once. One that it leaves out doesn't answer for that sample.
+- Blank lines, lines that begin with `#`, and spaces and tabs around a line or a name are ignored.
+
+A bad recording exits with 2, and says what's wrong with its first bad line. The recording takes the
+place of `--job`, `-n` and `--samples`, and the other options work as usual.
+
+`--save FILE` keeps any run's samples as a recording, as they reached the top, so without the
+processes that were missing. It replaces the file, and `--save -` prints the recording in place of
+the report. Reading it back gives the same samples. The findings can differ if the first run had
+faults, since it may have learned from stacks that were in no sample.
+
+Time and memory go by the processes, the samples and the depth of the stacks. Five samples with a
+line for each of 100,000 processes take about 10 seconds and 1 GB with stacks of 22 calls, or 25
+seconds and 3 GB if those are all different. 30,000 processes at 1,000 calls take 45 seconds and 4 GB.
 
 ## How it works
 A collector that's asked for a sample asks its children, and asks again every 50 ms. A child
@@ -87,13 +142,20 @@ doesn't mark them.
   the deadlocked pair waiting.
 
 ## What's proved, and what's tested
-The proofs are about the values that a run works out, in the calls that return. They stop before
-anything is turned into text.
+The proofs are about the values that a run works out, in the calls that return. They start after
+a recording's text is read, and stop before anything is turned into text.
 
 **Proved,** for every input:
 - In each sample, every process is at exactly one stack ending or in the missing list.
 - Through a whole run, whatever crashes or is lost or late, a sample lists a process only under the
   stack that it really had in that sample. That it's listed at all, and not missing, is only tested.
+- For a recording, that's the stack that was read for it in that sample, and just the samples from
+  `--from` on are taken.
+- A range is added to a recorded sample just when none of its processes is there already. That gives
+  them its stack, and changes no other's.
+- The groups that are saved of a sample have each process that reported once, under its own stack,
+  and no others.
+- No file is written until the options and the recording are accepted, and the samples are taken.
 - Merging reports drops no process. A branch's ranges hold just the processes that end in it or
   below it.
 - A collector counts a process as never moved just when stacks of it have arrived for at least two
@@ -125,6 +187,10 @@ report is for the sample that was asked for.
 **Only tested,** mostly on generated jobs, crashes, losses and delays:
 - The collectors together get the answers to the top, along with who moved, and the findings that
   are printed are the top's. With no loss and delays under 200 ms, crashes cost no process at all.
+- With no loss, no `--silent` and delays under 200 ms, a sample has all that the recording lists.
+- Reading a recording's text, and naming its first bad line.
+- A saved recording's text, and that it reads back as the same samples.
+- Large recordings stay quick, even if every stack is different.
 - Every sample ends, and adopting stays quick in a large job.
 - The numbers in "How it works", and which collectors are listed as adopted from.
 - The layout has every process below the front end once.
