@@ -1,7 +1,7 @@
 # Notes
 
 ## Open questions
-None.
+- What should a tree show where stacks part ways inside a folded call? The ticket's cases have no such fork. One line for them all would hide groups without their sizes, against rule 3, and lose their stuck marks. So every line stays, and one that's wholly inside the folded call is named just `…`. A single line of hidden sizes would be shorter, but has no ranges or marks.
 
 ## Rules that must always hold
 1. In each sample, every process appears at exactly one stack ending, or in the missing list.
@@ -15,6 +15,8 @@ None.
 9. A sample lists a process only under the stack that the recording gives it in that sample. With no loss, no `--silent` and delays under 200 ms, it lists all that the recording does.
 10. Any saved recording can be read back, and without faults gives exactly the samples that were saved.
 11. A refused run leaves the file that `--save` names alone.
+12. The report never names a call that was made inside a folded call.
+13. When no call is folded, the report is just as it is without `--fold`.
 
 ## Other rules
 - A process "never moved" if it answered for at least two samples, with the same stack every time. One answer shows nothing either way.
@@ -43,3 +45,6 @@ None.
 - The samples that `--from` skips count for nothing, so crashes come in those that are taken. Headings keep the recording's numbers, but a saved recording starts again from 1.
 - The recording is saved before the report is printed. If it can't be, the run exits with 1, prints no report and leaves any old file as it was.
 - Five samples with a line for each of 100,000 processes take seconds, not minutes, in any order, and even if no two stacks are the same.
+- `--fold` changes only how stacks are written. Who moved, the groups, their order, `--groups` and the picks all go by whole stacks, so two groups can be written alike.
+- In a tree, stacks that end at a folded call are still `(no further call)`. Those that end at a fork inside it are `…`.
+- A prefix isn't trimmed, so one that's just a space is accepted. An empty one is refused even with `--save -`, which prints no report.
