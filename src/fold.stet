@@ -13,7 +13,18 @@ pub fn excerpt(stack: [Text], prefixes: [Prefix]) -> Excerpt {
   Excerpt { named: stack[..end], goes_on: end < stack.size }
 }
 
+// What's left below the first `depth` calls. Inside a folded call, that names nothing.
+pub fn Excerpt.below(self, depth: Size) -> Excerpt {
+  Excerpt { ..self, named: @named[min(depth, @named.size)..] }
+}
+
+pub fn Excerpt.last_calls(self, count: Size) -> Excerpt {
+  Excerpt { ..self, named: @named.last_items(count) }
+}
+
+pub fn Excerpt.is_empty(self) -> Bool { @named.is_empty() and not @goes_on }
+
 pub fn Excerpt.text(self) -> Text {
   path = @named.join(" > ")
-  if @goes_on { "{path} > …" } else { path }
+  if not @goes_on { path } else if @named.is_empty() { "…" } else { "{path} > …" }
 }

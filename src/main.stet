@@ -5,6 +5,7 @@ import io
 import random
 import ./calls { Stack }
 import ./faults
+import ./fold { Prefix }
 import ./job { Job }
 import ./layout { Fanout, Layout, Positive }
 import ./network { Conditions, Percent }
@@ -30,6 +31,7 @@ data Options {
   silent: Size = 0,         // how many processes never answer
   groups: Positive = 10,    // how many groups to show in a tree or a list
   ranges: Positive = 4,     // how many ranges to show in a label
+  fold: List<Prefix>,       // leave out the inside of calls whose names begin with this
   every_sample: Bool,       // draw each sample's tree, and not just the last
   save: cli.FileOrDash?,    // save the samples as a recording, or with -, print just that
 }
@@ -38,7 +40,7 @@ data Options {
     from is none or stacks is not none, "--from needs --stacks"
 
 Options is cli.Cli {
-  job as "--job", processes as "-n --processes", crash as "--crash NUMBER"
+  job as "--job", processes as "-n --processes", crash as "--crash NUMBER", fold as "--fold PREFIX"
 }
 
 fn Options.first_sample(self) -> Positive { @from else 1 }
@@ -167,7 +169,7 @@ fn main() -> u8 {
     if file.path() is none { return 0 }
   }
 
-  room = Room { groups: options.groups, ranges: options.ranges }
+  room = Room { groups: options.groups, ranges: options.ranges, folds: options.fold }
   text = summary.write(run.plan, run.outcome, room, options.every_sample, options.first_sample())
   io.with_stdout(add => add(text)) catch e {
     return io.report(1, "stuck: the output is incomplete: {e}")

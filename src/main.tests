@@ -507,3 +507,90 @@ test "whatever goes wrong, what's saved is true to the recording, and reads back
     expect saved_from(saved, "") == saved
   })
 }
+
+fn check_report(options: Str, recording: Str, expected: Str) {
+  with_tool(() => {
+    write_file("hang.txt", recording)
+    for source in ["hang.txt", "-"] {
+      expect run_command("--stacks {source} --delay 0ms {options}", recording)
+        == CommandResult { stdout: expected }
+    }
+  })
+}
+
+const fold_libraries_recording: Str = embed "../test/fold_libraries.txt"
+const fold_libraries_output: Str = embed "../test/fold_libraries.out"
+
+test "the tree, the lists and the picks stop at a folded call" with scenarios {
+  check_report("--fold pthread_ --fold MPI_", fold_libraries_recording, fold_libraries_output)
+}
+
+const fold_outermost_recording: Str = embed "../test/fold_outermost.txt"
+const fold_outermost_output: Str = embed "../test/fold_outermost.out"
+
+test "the outermost folded call counts, and a stack that ends there is whole" with scenarios {
+  check_report(
+    "--fold MPI_Barrier --fold MPI_ --fold MPI_",
+    fold_outermost_recording,
+    fold_outermost_output,
+  )
+}
+
+const fold_every_sample_recording: Str = embed "../test/fold_every_sample.txt"
+const fold_every_sample_output: Str = embed "../test/fold_every_sample.out"
+
+test "every sample's tree is folded, and so are doubtful groups" with scenarios {
+  check_report(
+    "--from 2 --every-sample --fold MPI_",
+    fold_every_sample_recording,
+    fold_every_sample_output,
+  )
+}
+
+const fold_first_call_recording: Str = embed "../test/fold_first_call.txt"
+const fold_first_call_output: Str = embed "../test/fold_first_call.out"
+
+test "a pick has just one call if its stack's first is folded" with scenarios {
+  check_report("--fold start_thread", fold_first_call_recording, fold_first_call_output)
+}
+
+const fold_made_up_output: Str = embed "../test/fold_made_up.out"
+
+test "a made-up job is folded too" with scenarios {
+  check_output("-n 16 --delay 0ms --fold MPI_Wait --fold pack", fold_made_up_output)
+}
+
+const fold_exact_recording: Str = embed "../test/fold_exact.txt"
+const fold_exact_output: Str = embed "../test/fold_exact.out"
+
+test "no character of a prefix is a wildcard or a separator" with scenarios {
+  check_report(
+    "--fold 'MPI_*' --fold M.I --fold 'Map<int, C'",
+    fold_exact_recording,
+    fold_exact_output,
+  )
+}
+
+test "folding leaves whole stacks and every range in what's saved" with scenarios {
+  (even, odd) = (every_other(0), every_other(1))
+  sending = "{even} main;halo;MPI_Send;progress;writev\n"
+  receiving = "{odd} main;halo;MPI_Recv;progress;poll\n"
+  given = "processes 120\nsample\n{receiving}{sending}"
+  saved = "processes 120\nsample\n{sending}{receiving}"
+  with_tool(() => {
+    expect run_command("--stacks - --fold MPI_ --save -", given) == CommandResult { stdout: saved }
+    report = run_command("--stacks - --fold MPI_ --save run.txt", given).stdout
+    expect report.contains("MPI_Send > …") and not report.contains("progress")
+    expect read_file("run.txt") == saved
+  })
+}
+
+fn every_other(first: Int) -> Text { List.filled_by(60, n => "{first + 2 * n}").join(",") }
+
+test "an empty prefix is refused, and nothing is saved" with scenarios {
+  saving = each("", "--save -", "--save run.txt")
+  with_tool(() => {
+    check_refused("-n 16 --fold pack --fold '' {saving}", "", "--fold")
+    expect read_file("run.txt") is none
+  })
+}

@@ -1,47 +1,54 @@
 // Draws a call tree as text, with a line for each branch.
 import ./calls { CallTree, Stack }
+import ./fold { Prefix }
 import ./layout { Positive }
 import ./outline { Outline }
 import ./ranges { Ranges }
 
 // How much of a tree to show.
-pub data Room { groups: Positive, ranges: Positive }
+pub data Room { groups: Positive, ranges: Positive, folds: List<Prefix> = [] }
 
-type Canvas { suspects: Ranges, max_ranges: Positive, count_width: Size, text: Text = "" }
+type Canvas { suspects: Ranges, room: Room, count_width: Size, text: Text = "" }
 
 pub fn draw(tree: CallTree, suspects: Ranges, room: Room) -> Text {
   if tree.processes.is_empty() { return "" }
 
   count_width = "{tree.processes.count()}".size
-  var canvas = Canvas { suspects, max_ranges: room.ranges, count_width }
-  canvas.add(outline.shorten(tree, suspects, room.groups), "", "")
+  var canvas = Canvas { suspects, room, count_width }
+  canvas.add(outline.shorten(tree, suspects, room.groups), [], "", "")
   canvas.text
 }
 
-// `stem` goes before this part's own line, and `indent` before the lines of those inside it.
-fn Canvas.add(edit self, part: Outline, stem: Str, indent: Str) {
+// `above` is the calls that lead to the fork that this part hangs from. `stem` goes before its own
+// line, and `indent` before the lines of those inside it.
+fn Canvas.add(edit self, part: Outline, above: Stack, stem: Str, indent: Str) {
   description = match part {
-    :group(frames, processes) => @branch(frames, "(no further call)", processes) + @mark(processes)
-    :fork(frames, processes, _) => @branch(frames, "(all)", processes)
+    :group(frames, processes) =>
+      @branch(above, frames, "(no further call)", processes) + @mark(processes)
+    :fork(frames, processes, _) => @branch(above, frames, "(all)", processes)
     :hidden(sizes) => hidden_groups(sizes)
   }
 
   count = "{part.process_count()}".pad_start(@count_width)
   @text.add("  {count}  {stem}{description}\n")
 
-  :fork(_, _, parts) = part else return
+  :fork(frames, _, parts) = part else return
+  stack = above + frames
   for at, inner in parts {
     if at < parts.size - 1 {
-      @add(inner, "{indent}├─ ", "{indent}│  ")
+      @add(inner, stack, "{indent}├─ ", "{indent}│  ")
     } else {
-      @add(inner, "{indent}└─ ", "{indent}   ")
+      @add(inner, stack, "{indent}└─ ", "{indent}   ")
     }
   }
 }
 
-fn Canvas.branch(self, frames: Stack, if_no_frames: Str, processes: Ranges) -> Text {
-  name = if frames.is_empty() { Text(if_no_frames) } else { path(frames) }
-  "{name}  [{processes.label(@max_ranges)}]"
+// A branch inside a folded call loses its name but keeps its line, which gives its group's size.
+fn Canvas.branch(self, above: Stack, frames: Stack, if_no_frames: Str, processes: Ranges) -> Text {
+  stack = above + frames
+  shown = fold.excerpt(stack, @room.folds).below(above.size)
+  name = if shown.is_empty() { Text(if_no_frames) } else { shown.text() }
+  "{name}  [{processes.label(@room.ranges)}]"
 }
 
 // A suspect may share its stack with processes that are only passing through.
@@ -49,8 +56,6 @@ fn Canvas.mark(self, group: Ranges) -> Text {
   stuck = group.intersection(@suspects).count()
   if stuck == 0 { "" } else if stuck == group.count() { "  ← stuck" } else { "  ← {stuck} stuck" }
 }
-
-pub fn path(frames: Stack) -> Text { frames.join(" > ") }
 
 // Gives every size, as in "hidden: 1 group of 90, 3 groups of 16".
 pub fn hidden_groups(sizes: [Int]) -> Text {

@@ -39,6 +39,19 @@ test "a picture with every kind of line" {
   ]
 }
 
+test "groups that part ways inside a folded call keep their lines, marks and hidden sizes" {
+  tree = tree_of([:solve, :barrier, :solve, :barrier, :barrier, :exit, :recursion, :main, :main])
+  expect draw(tree, set_of([0, 6]), Room { groups: 4, ranges: 2, folds: ["main"] }).lines() == [
+    "  9  main  [0-8]",
+    "  6  ├─ …  [0-4,6]",
+    "  3  │  ├─ …  [1,3-4]",
+    "  2  │  ├─ …  [0,2]  ← 1 stuck",
+    "  1  │  └─ …  [6]  ← stuck",
+    "  2  ├─ (no further call)  [7-8]",
+    "  1  └─ … hidden: 1 group of 1",
+  ]
+}
+
 test "the line for hidden groups gives every size, however many there are" (
   runs: List<(u16, Few)>,
 ) {

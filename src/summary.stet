@@ -1,6 +1,7 @@
 // Words what a run found.
 import ./calls { Group }
 import ./diagnosis { Diagnosis, Pick }
+import ./fold
 import ./layout { Positive }
 import ./picture { Room }
 import ./ranges { Ranges }
@@ -35,7 +36,7 @@ pub fn write(
     sections.push("Never moved, but too common to be unusual:\n{group_lines(found.common, room)}")
   }
 
-  if not found.picks.is_empty() { sections.push(picks_section(found.picks)) }
+  if not found.picks.is_empty() { sections.push(picks_section(found.picks, room)) }
   sections.join("\n")
 }
 
@@ -93,7 +94,8 @@ fn group_lines(groups: [Group], room: Room) -> Text {
   var text = ""
   for group in shown {
     size = processes(group.processes.count())
-    text.add("  {size}  [{group.processes.label(room.ranges)}]  {picture.path(group.stack)}\n")
+    path = fold.excerpt(group.stack, room.folds).text()
+    text.add("  {size}  [{group.processes.label(room.ranges)}]  {path}\n")
   }
 
   hidden = groups[shown.size..].map(group => group.processes.count())
@@ -101,14 +103,14 @@ fn group_lines(groups: [Group], room: Room) -> Text {
   text
 }
 
-fn picks_section(picks: [Pick]) -> Text {
+fn picks_section(picks: [Pick], room: Room) -> Text {
   var text = "Processes to debug:\n"
   for pick in picks {
     state = match pick.reason {
-      :stuck(group) => "stuck in {innermost(group)}"
-      :possibly_stuck(group) => "possibly stuck in {innermost(group)}"
+      :stuck(group) => "stuck in {innermost(group, room)}"
+      :possibly_stuck(group) => "possibly stuck in {innermost(group, room)}"
       :always_missing(_) => "missing from every sample"
-      :waiting(group) => "waiting in {innermost(group)}"
+      :waiting(group) => "waiting in {innermost(group, room)}"
       :moving(_) => "still moving"
     }
 
@@ -121,4 +123,6 @@ fn picks_section(picks: [Pick]) -> Text {
 }
 
 // The last call alone is often a system call that many stacks share, so this gives two.
-fn innermost(group: Group) -> Text { picture.path(copy group.stack.last_items(2)) }
+fn innermost(group: Group, room: Room) -> Text {
+  fold.excerpt(group.stack, room.folds).last_calls(2).text()
+}
