@@ -10,13 +10,19 @@ import ./network { Conditions }
 type Few = Int where 1 <= it <= 4
 
 // Returns the paragraphs that are printed for a job, after the overview. No label is cut short.
-fn printed(lives: [Life], max_groups: Few, draws_every_sample: Bool) -> List<Text> {
+fn printed(
+  lives: [Life],
+  max_groups: Few,
+  draws_every_sample: Bool,
+  folds: List<fold.Prefix> = [],
+) -> List<Text> {
   plan = Plan { layout: Layout.new(lives.size, 4), sample_count: lives[0].size }
   outcome = simulation.run(plan, random.new(1), (process, sample) => {
     stack((try lives[process][sample - 1]).frames)
   })
 
-  text = write(plan, outcome, Room { groups: max_groups, ranges: lives.size }, draws_every_sample)
+  room = Room { groups: max_groups, ranges: lives.size, folds }
+  text = write(plan, outcome, room, draws_every_sample)
   text.split_text("\n\n").map(section => Text(section.trim_end())).split_off(1)
 }
 
@@ -246,4 +252,101 @@ test "the overview gives the lost messages whenever there are any" (loss: Few, s
       0 => ""
       else => "The network lost {outcome.dropped} of {outcome.sent} messages.\n"
     }
+}
+
+// The calls that are written for a stack, with "…" for the rest.
+fn folded(frames: [Text], prefixes: [fold.Prefix]) -> List<Text> {
+  var written = List<Text>(), is_inside = false
+  for frame in frames {
+    if is_inside { return written + ["…"] }
+    written.push(frame)
+    is_inside = prefixes.any(prefix => frame.first_bytes(prefix.size) == prefix)
+  }
+
+  written
+}
+
+fn calls_in(path: Str) -> List<Text> {
+  if path.starts_with("(") { [] } else { stack(path.replace(" > ", " ")) }
+}
+
+// Folds a printed tree by hand, changing nothing but the names on its lines.
+fn folded_tree(lines: [Str], prefixes: [fold.Prefix]) -> List<Text> {
+  var branches = List<(Int, List<Text>)>()
+  lines.map(line => {
+    (start, some(label)) = line.cut_text("  [") else return Text(line)
+    name = start.cut_text("─ ").1 else start.trim_chars(count_column)
+    stem = start.trim_suffix(name)
+    branches.retain(branch => branch.0 < stem.char_count())
+    depth = branches.sum(branch => branch.1.size)
+    branches.push((stem.char_count(), calls_in(name)))
+
+    whole = branches.flat_map(branch => branch.1)
+    written = folded(whole, prefixes)
+    if written == whole { return Text(line) }
+    "{stem}{written.last_items(max(written.size - depth, 1)).join(" > ")}  [{label}"
+  })
+}
+
+const count_column = ascii_set(" 0123456789")
+
+// Does the same for a line of a list, or a pick.
+fn folded_finding(line: Str, lives: [Life], prefixes: [fold.Prefix]) -> Text {
+  if line.cut_text("]  ") is (start, some(path)) {
+    return "{start}]  {folded(calls_in(path), prefixes).join(" > ")}"
+  }
+
+  if not line.contains(" in ") { return line }
+  place = answers_of(lives[helpers.number(line.trim().cut(':').0)])[0]
+  written = folded(stack(place.frames), prefixes)
+  ending = written.last_items(if written.has("…") { 3 } else { 2 })
+  line.replace(" in {last_calls(place)}", " in {ending.join(" > ")}")
+}
+
+// The last three begin no call's name.
+table Start  | prefix: fold.Prefix {
+  main       | "main"
+  solve      | "s"
+  barrier    | "barr"
+  helper     | "helper"
+  other_case | "Main"
+  middle     | "olve"
+  too_long   | "solver"
+}
+
+test "folding changes just the names in a report, as a plain model does" (
+  crowds: Crowds,
+  max_groups: Few,
+  first: Start,
+  second: Start,
+) {
+  prefixes: List<fold.Prefix> = [first.prefix, second.prefix]
+  lives = lives_of(crowds, 4)
+  expected = printed(lives, max_groups, true).map(section => {
+    lines = section.lines()
+    body = if section.starts_with("Sample ") {
+      folded_tree(lines[1..], prefixes)
+    } else {
+      lines[1..].map(line => folded_finding(line, lives, prefixes))
+    }
+
+    ([Text(lines[0])] + body).join("\n")
+  })
+
+  expect printed(lives, max_groups, true, prefixes) == expected
+}
+
+test "a call that's only made inside folded calls is never named" (
+  crowds: Crowds,
+  max_groups: Few,
+) {
+  for section in printed(lives_of(crowds, 4), max_groups, true, ["main", "help"]) {
+    expect not section.contains("solve") and not section.contains("barrier")
+  }
+}
+
+test "when no call is folded, the report is as it was" (crowds: Crowds, max_groups: Few) {
+  lives = lives_of(crowds, 4)
+  expect printed(lives, max_groups, true, ["Main", "olve", "solver", "(", "…"])
+    == printed(lives, max_groups, true)
 }

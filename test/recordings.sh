@@ -31,6 +31,13 @@ expect_line 'Across the samples: 0 moved, 1,000 never moved.'
 examine --stacks - --save - < saved
 cmp out saved
 
+# Folding them leaves a line for each group in the tree and the list, and no call inside the first f.
+examine --stacks stacks --fold f --groups 1000
+expect_line '  1000  main > f > …  [0-999]'
+expect_line '  0: stuck in main > f > …'
+[ "$(grep -c '─ …  .*← stuck$' out)" = 1000 ] && [ "$(grep -c ']  main > f > …$' out)" = 1000 ] ||
+  { echo "expected 1,000 folded groups, but got:"; head -c 4000 out; exit 1; }
+
 # No two stacks are the same, and every other process moves, so no two of a kind make a range.
 record 100000 '"main;f" p "_" (p % 2 * s)'
 examine --stacks stacks --groups 100000 --save saved
