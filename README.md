@@ -113,6 +113,31 @@ Time and memory go by the processes, the samples and the depth of the stacks. Fi
 line for each of 100,000 processes take about 10 seconds and 1 GB with stacks of 22 calls, or 25
 seconds and 3 GB if those are all different. 30,000 processes at 1,000 calls take 45 seconds and 4 GB.
 
+## Leaving out the inside of library calls
+`--fold PREFIX` *folds* each call whose name begins with PREFIX, in a made-up or a recorded job. The
+report writes a stack only as far as its outermost folded call, and ` > …` stands for any more. With
+`--fold MPI_ --fold pthread_`:
+
+| The stack | Is written as |
+|-|-|
+| `main;halo;MPI_Wait;progress;poll` | `main > halo > MPI_Wait > …` |
+| `main;halo;MPI_Wait` | `main > halo > MPI_Wait` |
+| `main;dump;MPI_File_sync;pthread_join;futex_wait` | `main > dump > MPI_File_sync > …` |
+
+Give as many prefixes as you like, in any order. Case matters, no character is a wildcard, and an
+empty prefix exits with 2. A process to debug gets the last two calls that are still named, as in
+`6: stuck in halo > MPI_Wait > …`.
+
+Only the names change. `--save` still writes whole stacks, and whole stacks are still compared, so a
+process that polls inside a folded call is "still moving". Groups that differ only inside one keep
+their own lines, sizes and stuck marks, and in a tree they're named just `…`:
+
+```
+  8  main > halo > MPI_Wait > …  [0-7]
+  7  ├─ …  [0-5,7]
+  1  └─ …  [6]  ← stuck
+```
+
 ## How it works
 A collector that's asked for a sample asks its children, and asks again every 50 ms. A child
 collector replies that it's working until it has its report. After eight asks in a row with no
@@ -132,7 +157,7 @@ doesn't mark them.
 | collector, messages, layout | the rules that each node follows, and the shape of the tree |
 | ranges, calls, sample, motion | sets of numbers, merged stacks, and comparing samples |
 | network, simulation, job, faults | the simulated world |
-| diagnosis, outline, picture, summary, main | the findings, and the command that prints them |
+| diagnosis, outline, fold, picture, summary, main | the findings, and the command that prints them |
 
 ## Where it can be wrong
 - Only stacks are compared, so a busy process that's caught in the same place each time looks stuck.
@@ -180,6 +205,8 @@ a recording's text is read, and stop before anything is turned into text.
 - A shortened tree has as many groups of each size, shown or hidden, as the whole tree has. Each
   group or fork that it shows has its own stack and just its own processes, and no process is in
   two of its groups.
+- Folding a stack keeps just its calls up to and including the outermost folded one, or all of them
+  if none is folded, and says whether any were left out.
 
 **Checked as it runs,** on every sample: no stack comes from outside the job, and the front end's
 report is for the sample that was asked for.
@@ -198,4 +225,6 @@ report is for the sample that was asked for.
   hangs from.
 - The printed text, including its ranges, its stuck marks, its hidden sizes and the shortening of
   its lists. Tests read it back, and compare it with a plain model of the job.
+- Every tree, list and pick is written from folded stacks, so the report names no call inside a
+  folded one. Folding changes nothing else in the report, and nothing that's saved.
 - The simulated network's losses and delays, the made-up jobs and the options.
