@@ -1,0 +1,55 @@
+# Reviews
+
+## 2027-01-07, at 41ff72a
+One bug, of time and memory. No answer broke a rule, and nothing panicked.
+
+### What was tried
+- 8,000 random recordings, with odd names, CRLF, byte-order marks, empty samples, `--from`, `--fold`,
+  shortened output and any number of crashes. For the seven in ten with no loss and delays under
+  200 ms, the saved file and the report below its overview matched a separate model exactly. The
+  rest had worse networks, and saved only stacks that the recording gave.
+- 3,000 made-up jobs with losses and delays, the options' extremes, and 20 odd or malformed lines.
+- Files cut short, joined, linked or saved over themselves, slow pipes, and a full output device.
+- 100,000 processes with fanouts from 2 to 100,000, stacks of 1,000 calls, and 200,000 samples.
+
+### Bugs
+1. **A large job with deep stacks takes minutes and many gigabytes, even if it has just one stack.**
+
+   The input is 20 KB, and has five samples of 100,000 processes that are all in the same recursion:
+
+       python3 -c 'print("processes 100000" + ("\nsample\n0-99999 main" + ";rec" * 999) * 5)' > deep.txt
+       tmp/main --stacks deep.txt
+
+   It should take seconds. A stack may have 1,000 calls, and both NOTES.md and the ticket for
+   `--stacks` want "seconds, not minutes" for that many samples and processes, even with a line for
+   each. README.md warns that depth costs time, but neither of those makes an exception for it.
+
+   It took 165 s and 12 GB, and 138 s in a second run, whose saved samples were right. With a line
+   for each process, memory runs short first:
+
+   | The stacks | File | Time | Memory |
+   |-|-|-|-|
+   | 100 calls, all different | 280 MB | 75 s | 13 GB |
+   | 400 calls, all the same | 800 MB | 58 s | 16 GB |
+   | 1,000 calls, all the same | 2 GB | stopped by the reviewer after 12 s | 17 GB by then |
+
+### For the owner to decide
+These keep to the rules as they're written, but could hurt a user. Each exits with 0 and no warning.
+`hang.txt` is README.md's example.
+
+1. **Should polling inside a folded call count as moving?** Give a process `main;halo;MPI_Wait;poll`
+   and then `main;halo;MPI_Wait;yield`. With `--fold MPI_ --every-sample`, both trees show it at
+   `halo > MPI_Wait > …`, yet it's "still moving". A hang in a library that polls isn't singled out.
+2. **Should a run with faults be allowed to save over its own input?** `--stacks hang.txt --save
+   hang.txt --loss 80` drops real stacks for good, because simulated messages were lost.
+3. **Should a last line with no line ending get a warning?** A file that's cut short there can hide
+   the culprit. `head -c -3 hang.txt | tmp/main --stacks - --from 2` reads `fsync` as `fsy`, calls
+   process 6 "still moving" and finds nothing unusual.
+4. **Should a space inside the process numbers be refused?** `0 - 7 main;solve` is read as process 0
+   in a call named `- 7 main`, with the other seven missing. `1 ,2 main` and `1 2 main` go the same way.
+5. **Should the report suggest `--from`?** Without it, `--stacks hang.txt` finds nothing unusual,
+   though nobody moves in the last two samples.
+6. **Should a tree keep its lines inside a folded call?** This is NOTES.md's open question.
+   `--fold MPI_` draws six lines that are named just `…`, and told apart only by their numbers.
+7. **Does "seconds, not minutes" hold on a slow network?** Five samples of 100,000 processes at
+   22 calls take 9 s, but 40 s with `--delay 199ms` and 156 s with `--delay 1s`. README.md warns of it.
