@@ -167,64 +167,68 @@ doesn't mark them.
   the deadlocked pair waiting.
 
 ## What's proved, and what's tested
-The proofs are about the values that a run works out, in the calls that return. They start after
-a recording's text is read, and stop before anything is turned into text.
+The proofs cover what a run works out, if it finishes. They don't cover reading the options or a
+recording's text, or writing the text that's printed or saved.
 
-**Proved,** for every input:
+**Proved of the samples,** whatever crashes or is lost or late:
 - In each sample, every process is at exactly one stack ending or in the missing list.
-- Through a whole run, whatever crashes or is lost or late, a sample lists a process only under the
-  stack that it really had in that sample. That it's listed at all, and not missing, is only tested.
-- For a recording, that's the stack that was read for it in that sample, and just the samples from
-  `--from` on are taken.
-- A range is added to a recorded sample just when none of its processes is there already. That gives
-  them its stack, and changes no other's.
-- The groups that are saved of a sample have each process that reported once, under its own stack,
-  and no others.
+- A sample lists a process only under the stack that it really had in that sample. That it's listed
+  at all, and not missing, is only tested.
+- Just a recording's samples from `--from` on are taken, each with its own stacks.
+- Each range that's read from a recording gives its stack to just its own processes. It's refused as
+  a repeat exactly when the sample already has one of them.
+- Merging the collectors' reports drops no process. A branch's ranges hold just the processes that
+  end in it or below it.
+- A saved sample has each process that reported, once and under its own stack, and no others.
 - No file is written until the options and the recording are accepted, and the samples are taken.
-- Merging reports drops no process. A branch's ranges hold just the processes that end in it or
-  below it.
-- A collector counts a process as never moved just when stacks of it have arrived for at least two
-  samples, in time or not, they're all the same, and no report has said that it moved.
-- Of each collector by itself, whatever messages reach it and in whatever order:
-  - Every process in an answer that it was waiting for is in its report of that sample, unless
-    a newer sample is asked for before there's a report.
-  - Each new report names as moved just the processes that it has had two different stacks of, or
-    was told had moved, however late the word came.
-  - It asks every child, and keeps asking. Within a sample, it only gives up on one that has
-    ignored too many asks in a row. If that's a collector, it adopts the children that the layout
-    names, into the same sample.
-  - When it finishes a sample, it sends the report to everyone who asked.
-- Every process that the top found never to have moved is in exactly one group of the unusual,
-  doubtful and common lists, under its own stack. None that it knows to have moved is in any.
-- Such a group is unusual just when it's within the limit and one of its processes is at a stack
+
+**Proved of each collector by itself,** whatever messages reach it and in whatever order:
+- It asks every child, and keeps asking. Within a sample, it gives up only on one that leaves too
+  many asks in a row unanswered. If that's a collector, it adopts its children into the same sample.
+- When it finishes a sample, it sends its report to everyone who asked. The report has every process
+  in the answers that came in time.
+- It reports a process as moved exactly when it has had two different stacks of it, or was told that
+  it moved, however late the word came.
+- It counts a process as never moved exactly when it has its stacks for at least two samples, in
+  time or not, they're all the same, and it wasn't told that it moved.
+
+**Proved of the findings.** These rules take the run's word for who moved and who never did. That
+its word matches the job's real stacks is only tested.
+- Every process that never moved is in exactly one group of the unusual, doubtful and common lists,
+  under its own stack. None that moved is in any.
+- A group is unusual exactly when it's within the limit and one of its processes is at a stack
   ending in more than half of the samples. The others within the limit are doubtful, and the rest
   are common. Common groups come largest first, and the other two lists smallest first.
-- A group of several is never unusual or doubtful when it's most of those that moved or never moved.
-- There are at most five picks, all different. Each is stuck, possibly stuck, waiting, missing or
-  moving as its reason says.
-- A shortened tree has as many groups of each size, shown or hidden, as the whole tree has. Each
-  group or fork that it shows has its own stack and just its own processes, and no process is in
-  two of its groups.
-- Folding a stack keeps just its calls up to and including the outermost folded one, or all of them
-  if none is folded, and says whether any were left out.
+- A group of two or more is common if it's over half of the processes that moved or never moved.
+- At most five processes are picked to debug, and none twice. One that's called stuck is in an
+  unusual group, possibly stuck in a doubtful one, and waiting in a common one. One that's called
+  missing is in no sample, and one that's called moving has moved.
 
-**Checked as it runs,** on every sample: no stack comes from outside the job, and the front end's
-report is for the sample that was asked for.
+**Proved of shortening and folding:**
+- A shortened tree shows each group or keeps its size. Before folding, each group or fork that it
+  shows has its own stack and just its own processes. No process is in two of its groups.
+- Folding one stack keeps just its calls up to and including the outermost folded one, or all of
+  them if none is folded, and says whether any were left out.
+
+**Checked as it runs,** on every sample: no stack comes from outside the job, and the top
+collector's report is for the sample that was asked for.
 
 **Only tested,** mostly on generated jobs, crashes, losses and delays:
-- The collectors together get the answers to the top, along with who moved, and the findings that
-  are printed are the top's. With no loss and delays under 200 ms, crashes cost no process at all.
-- With no loss, no `--silent` and delays under 200 ms, a sample has all that the recording lists.
-- Reading a recording's text, and naming its first bad line.
-- A saved recording's text, and that it reads back as the same samples.
-- Large recordings stay quick, even if every stack is different.
-- Every sample ends, and adopting stays quick in a large job.
-- The numbers in "How it works", and which collectors are listed as adopted from.
-- The layout has every process below the front end once.
-- Which processes are picked, which groups a shortened tree keeps, and which fork a hidden size
-  hangs from.
-- The printed text, including its ranges, its stuck marks, its hidden sizes and the shortening of
-  its lists. Tests read it back, and compare it with a plain model of the job.
-- Every tree, list and pick is written from folded stacks, so the report names no call inside a
-  folded one. Folding changes nothing else in the report, and nothing that's saved.
+- Every sample ends, and every process has one place in the tree of collectors.
+- The collectors together get the answers to the top, along with who moved, and the findings are the
+  top collector's.
+- With no loss, no `--silent` and delays under 200 ms, crashes cost no process, and a sample has all
+  that the recording lists.
+- A recording's text is read rightly, or its first bad line is named. A saved one reads back as the
+  same samples.
+- The printed text is right, including its ranges, its counts, its stuck marks, its hidden sizes and
+  the shortening of its lists. Tests read it back, and compare it with a plain model of the job.
+- The report names no call inside a folded one. Folding changes nothing else in the report, and
+  nothing that's saved.
+- Which processes are picked, and that any are; which groups a shortened tree keeps; and which fork
+  a hidden size hangs from.
+- The 50 ms and the eight asks in "How it works", and which collectors the report says stopped
+  answering.
+- Speed: adopting in a large job, and recordings of 100,000 different two-call stacks or 1,000
+  different stacks of 1,000 calls. A job that's both large and deep can take minutes (REVIEWS.md).
 - The simulated network's losses and delays, the made-up jobs and the options.
