@@ -53,3 +53,42 @@ These keep to the rules as they're written, but could hurt a user. Each exits wi
    `--fold MPI_` draws six lines that are named just `…`, and told apart only by their numbers.
 7. **Does "seconds, not minutes" hold on a slow network?** Five samples of 100,000 processes at
    22 calls take 9 s, but 40 s with `--delay 199ms` and 156 s with `--delay 1s`. README.md warns of it.
+
+## 2027-01-07, a second review, at 4ae76e9
+No new bug, and nothing panicked. The code hasn't changed, so the bug and questions above are still open.
+
+### What was tried
+- The whole report on a bad network, where the first review checked only the saved stacks. Of 12,000
+  random recordings, 10,434 ran with losses of up to 95% or delays of up to 9 s, and the crashes went
+  from none to every collector. Each tree, stuck mark, list, limit and pick was checked against the
+  recording and the saved samples, with nothing shortened or folded. Each saved file read back the same.
+- Saving: a write that fails partway, 80 runs with a signal sent near the end, four saves to one
+  file at once, a private file, a hard link, odd file names, and closed standard streams. No file
+  was left half written.
+- 25 more odd lines, such as signs, other scripts' digits, numbers past 64 bits and Unicode spaces.
+  Options that are repeated or look like values, and delays from 1 µs to 10,000 years.
+- Shapes that might be slow: scattered crowds among lone stacks, half the job missing, and names of
+  50 KB, at 40,000 to 100,000 processes, and 4,096 in recursions of random depth. None took over
+  22 s. README.md's first example and its figures for a million processes hold.
+
+### For the owner to decide
+These too keep to the rules as they're written, and exit with 0 and no warning.
+
+8. **Should the smaller of two common groups get a pick?** One machine of 128 processes that hangs in
+   a job of 4,096 is over the limit of 64. It's listed as "too common to be unusual", and the only
+   process to debug is a bystander, `0: waiting in main > MPI_Barrier`.
+
+       python3 -c 'print("processes 4096" + "\nsample\n0-3967 main;MPI_Barrier\n3968-4095 main;fsync" * 5)' | tmp/main --stacks -
+
+9. **Should a process that stops answering be singled out?** Of 8 processes, let 6 be in `main;solve`,
+   then in `main;fsync`, and then missing from three samples, while the rest stay in a barrier. The
+   report says `6: still moving`. With `--from 2` it isn't picked at all, and is only listed as missing.
+10. **Should a shortened tree keep the first suspect?** The list and the picks put the smallest stuck
+    group first, but the tree keeps the largest. With ten stuck pairs and one lone stuck process, the
+    top pick is drawn only as `… hidden: 1 group of 4075, 1 group of 1`, with no stuck mark.
+11. **Should `--save /dev/stdout` act like `--save -`?** It prints the recording and then the report,
+    so `tmp/main --stacks hang.txt --save /dev/stdout | tmp/main --stacks -` is refused at line 10.
+12. **Should a second `--stacks` or `--save` be refused?** The last one wins. Someone who gives a file
+    for each sample, as in `--stacks a --stacks b`, gets a report of b alone, even if a doesn't exist.
+13. **Should a `#` after a stack be a comment, or be refused?** It's kept in the name, so noting
+    `6 main;checkpoint;fsync # the culprit` in one sample makes that process "still moving".
