@@ -594,3 +594,17 @@ test "an empty prefix is refused, and nothing is saved" with scenarios {
     expect read_file("run.txt") is none
   })
 }
+
+const hung_machine_recording: Str = embed "../test/hung_machine.txt"
+const hung_machine_output: Str = embed "../test/hung_machine.out"
+
+test "a hung machine is picked, though it's too common to be unusual" with scenarios {
+  check_report("", hung_machine_recording, hung_machine_output)
+}
+
+const hidden_machine_recording: Str = embed "../test/hidden_machine.txt"
+const hidden_machine_output: Str = embed "../test/hidden_machine.out"
+
+test "the last common group is picked even if its list hides it" with scenarios {
+  check_report("--groups 1 --fold MPI_", hidden_machine_recording, hidden_machine_output)
+}
