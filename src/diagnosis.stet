@@ -98,6 +98,13 @@ pub spec fn are_distinct(picks: [Pick]) -> Bool {
   }
 }
 
+// Whether one of these processes is picked, if there are any and the five picks aren't used up.
+pub spec fn represents(picks: [Pick], processes: Ranges) -> Bool {
+  picks.size == 5
+    or (every p: Int { not processes.holds(p) })
+    or any chosen in picks { processes.holds(chosen.process) }
+}
+
 pub fn diagnose(outcome: Outcome) -> Diagnosis {
   // Everyone who never moved is listed, under their own stack.
   claim every p: Int {
@@ -147,6 +154,18 @@ pub fn diagnose(outcome: Outcome) -> Diagnosis {
       not outcome.moved.holds(chosen.process)
     }
   }
+
+  // The groups that are likeliest to have caused a hang aren't passed over, whichever list has
+  // them.
+  claim every group in result.unusual { represents(result.picks, group.processes) }
+  claim if result.doubtful.first() is some(smallest) {
+    represents(result.picks, smallest.processes)
+  }
+
+  claim if result.common.last() is some(smallest) { represents(result.picks, smallest.processes) }
+
+  // Nor is the crowd to compare them with.
+  claim if result.common.first() is some(largest) { represents(result.picks, largest.processes) }
 
   last = outcome.samples.last() else panic("a run has at least one sample")
   (small, common) = split_by_size(groups_by_size(outcome.still), unusual_limit(outcome))
@@ -214,6 +233,10 @@ fn choose_picks(
   proved require identical(outcome.samples.last(), some(last))
   claim result.size <= max_picks and are_distinct(result)
   claim every chosen in result { chosen.is_fair(unusual, doubtful, common, outcome) }
+  claim every group in unusual { represents(result, group.processes) }
+  claim if doubtful.first() is some(smallest) { represents(result, smallest.processes) }
+  claim if common.last() is some(smallest) { represents(result, smallest.processes) }
+  claim if common.first() is some(largest) { represents(result, largest.processes) }
 
   var always_missing = last.missing
   for at, sample in outcome.samples {
@@ -234,8 +257,13 @@ fn choose_picks(
 
   // A process whose answers were all late can be both stuck and missing from every sample.
   var picks = List<Pick>(), taken = ranges.empty()
-  for reason in reasons {
-    invariant are_distinct(picks) and every each in picks { taken.holds(each.process) }
+  for at, reason in reasons {
+    invariant are_distinct(picks)
+    invariant every p: Int {
+      taken.holds(p) == any each in picks { each.process == p }
+    }
+
+    invariant every done in reasons[..at] { represents(picks, done.processes()) }
 
     if picks.size == max_picks { break }
     chosen = pick(reason, taken, last.missing) else continue
@@ -259,6 +287,10 @@ fn pick(reason: Reason, taken: Ranges, missing: Ranges) -> Pick? {
     reason.processes().holds(chosen.process)
       and not taken.holds(chosen.process)
       and identical(chosen.reason, reason)
+  }
+
+  claim if result is none {
+    every p: Int { taken.holds(p) or not reason.processes().holds(p) }
   }
 
   processes = reason.processes().minus(taken)

@@ -130,6 +130,10 @@ fn pick_lines(lives: [Life]) -> List<Text> {
 
   silent = numbers_where(lives.size, p => answers_of(lives[p]).is_empty())
   lines.push(pick_line(lives, silent, "missing from every sample"))
+  if common_groups(lives) is [_, .., smallest] {
+    lines.push(pick_line(lives, smallest.members, "waiting in {last_calls(smallest.place)}"))
+  }
+
   if common_groups(lives).first() is some(largest) {
     lines.push(pick_line(lives, largest.members, "waiting in {last_calls(largest.place)}"))
   }
