@@ -35,7 +35,7 @@
 - The doubtful list comes straight after the unusual one, and only when it has a group. Each list has its own allowance of `--groups`.
 - A shortened tree keeps the groups that have stuck processes first, and then the largest. Doubtful processes aren't marked or counted as stuck there, or kept first.
 - Unusual and doubtful groups are listed smallest first, with ties going to the one that has the lowest process. Common groups are listed in just the opposite order.
-- At most five processes are picked: one from each unusual group, smallest first, then one from the first doubtful group, one that's missing from every sample, one from the largest common group, and one that moves. Each is the lowest-numbered of its kind that answered in the last sample, or else just the lowest. None is picked twice. The one that moves is chosen and counted among those that are in some sample.
+- At most five processes are picked: one from each unusual group, smallest first, then one from the first doubtful group, one that's missing from every sample, one from the last common group if there are several, even if it's hidden, one from the first, and one that moves. Each is the lowest-numbered of its kind that answered in the last sample, or else just the lowest. None is picked twice. The one that moves is chosen and counted among those that are in some sample.
 - Delays are whole milliseconds.
 - Counts on the command line go up to 2,147,483,647, as MPI's process numbers do, though memory runs out long before.
 - A bad option exits with 2, as does asking for more crashes than there are collectors. Finding stuck processes still exits with 0.

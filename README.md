@@ -163,6 +163,8 @@ doesn't mark them.
 - Only stacks are compared, so a busy process that's caught in the same place each time looks stuck.
 - A process that's really stuck can be doubtful, if enough of its answers are lost or late, as with
   `-n 16 --delay 800ms`.
+- The pick from the smallest common group is a guess. A hung machine can be too large to be unusual,
+  but that group may just as well be bystanders too.
 - In a tiny job, the rare process may be the bystander. `--job deadlock -n 3` calls it stuck, and
   the deadlocked pair waiting.
 

@@ -84,8 +84,9 @@ pub spec fn Pick.is_fair(
       and any each in unusual { identical(each, group) }
     :possibly_stuck(group) =>
       group.processes.holds(@process) and doubtful.size > 0 and identical(doubtful[0], group)
-    :waiting(group) =>
-      group.processes.holds(@process) and common.size > 0 and identical(common[0], group)
+    :waiting(group) => group.processes.holds(@process)
+      and common.size > 0
+      and (identical(common[0], group) or identical(common[common.size - 1], group))
     :always_missing(_) => every sample in outcome.samples { sample.missing.holds(@process) }
     :moving(_) => outcome.moved.holds(@process)
       and any sample in outcome.samples { not sample.missing.holds(@process) }
@@ -252,6 +253,7 @@ fn choose_picks(
   var reasons = unusual.map(group => Reason.stuck(group))
   if doubtful.first() is some(smallest) { reasons.push(:possibly_stuck(smallest)) }
   reasons.push(:always_missing(always_missing))
+  if common is [_, .., smallest] { reasons.push(:waiting(smallest)) }
   if common.first() is some(largest) { reasons.push(:waiting(largest)) }
   reasons.push(:moving(outcome.moved.minus(always_missing)))
 

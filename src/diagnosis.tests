@@ -52,7 +52,7 @@ test "only a few are picked, however many groups are unusual" {
   expect diagnosis.unusual.size == 25 and diagnosis.picks.size == 5
 }
 
-test "common groups come largest first, and the largest is the one that's picked" {
+test "common groups come largest first, and the smallest is picked before the largest" {
   diagnosis = diagnose_job((process, _) => match process {
     0..=7 => stack("read")
     8..=18 => stack("barrier")
@@ -60,5 +60,5 @@ test "common groups come largest first, and the largest is the one that's picked
   })
 
   expect labels(diagnosis.common) == ["8-18", "0-7", "19-24"]
-  expect picked(diagnosis) == [8]
+  expect picked(diagnosis) == [19, 8]
 }

@@ -225,7 +225,7 @@ test "findings with every kind of line" {
     "  7: stuck in main > solve (one of 3)",
     "  28: stuck in main (one of 6)",
     "  34: missing from every sample",
-    "  12: waiting in solve > barrier (one of 9)",
+    "  0: waiting in main > barrier (one of 7)",
   ]
 }
 
