@@ -608,3 +608,24 @@ const hidden_machine_output: Str = embed "../test/hidden_machine.out"
 test "the last common group is picked even if its list hides it" with scenarios {
   check_report("--groups 1 --fold MPI_", hidden_machine_recording, hidden_machine_output)
 }
+
+const vanished_recording: Str = embed "../test/vanished.txt"
+const vanished_output: Str = embed "../test/vanished.out"
+
+test "a process that moves and then vanishes is missing, and not still moving" with scenarios {
+  check_report("", vanished_recording, vanished_output)
+}
+
+const vanished_from_recording: Str = embed "../test/vanished_from.txt"
+const vanished_from_output: Str = embed "../test/vanished_from.out"
+
+test "a process vanishes, moved or not, if it's in a sample that's taken" with scenarios {
+  check_report("--from 2", vanished_from_recording, vanished_from_output)
+}
+
+const pick_order_recording: Str = embed "../test/pick_order.txt"
+const pick_order_output: Str = embed "../test/pick_order.out"
+
+test "the vanished come between the always missing and the last common group" with scenarios {
+  check_report("", pick_order_recording, pick_order_output)
+}
