@@ -71,6 +71,16 @@ pub spec fn is_largest_first(groups: [Group]) -> Bool {
   }
 }
 
+pub spec fn misses_last_two(samples: [Sample], p: Int) -> Bool {
+  samples.size >= 2
+    and samples[samples.size - 2].missing.holds(p)
+    and samples[samples.size - 1].missing.holds(p)
+}
+
+pub spec fn has_vanished(samples: [Sample], p: Int) -> Bool {
+  misses_last_two(samples, p) and any sample in samples { not sample.missing.holds(p) }
+}
+
 // Whether the reason that's given for a pick is true of its process.
 pub spec fn Pick.is_fair(
   self,
@@ -156,6 +166,22 @@ pub fn diagnose(outcome: Outcome) -> Diagnosis {
     }
   }
 
+  // Nobody who has stopped answering is said to be still moving, or counted among those who are.
+  claim every chosen in result.picks {
+    if chosen.reason is :moving(movers) {
+      movers.holds(chosen.process) and every p: Int {
+        not (movers.holds(p) and misses_last_two(outcome.samples, p))
+      }
+    }
+  }
+
+  // If any have vanished, one of them is picked, unless the five picks are used up.
+  claim every p: Int {
+    if has_vanished(outcome.samples, p) and result.picks.size < 5 {
+      any chosen in result.picks { has_vanished(outcome.samples, chosen.process) }
+    }
+  }
+
   // The groups that are likeliest to have caused a hang aren't passed over, whichever list has
   // them.
   claim every group in result.unusual { represents(result.picks, group.processes) }
@@ -234,6 +260,20 @@ fn choose_picks(
   proved require identical(outcome.samples.last(), some(last))
   claim result.size <= max_picks and are_distinct(result)
   claim every chosen in result { chosen.is_fair(unusual, doubtful, common, outcome) }
+  claim every chosen in result {
+    if chosen.reason is :moving(movers) {
+      movers.holds(chosen.process) and every p: Int {
+        not (movers.holds(p) and misses_last_two(outcome.samples, p))
+      }
+    }
+  }
+
+  claim every p: Int {
+    if has_vanished(outcome.samples, p) and result.size < max_picks {
+      any chosen in result { has_vanished(outcome.samples, chosen.process) }
+    }
+  }
+
   claim every group in unusual { represents(result, group.processes) }
   claim if doubtful.first() is some(smallest) { represents(result, smallest.processes) }
   claim if common.last() is some(smallest) { represents(result, smallest.processes) }

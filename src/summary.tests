@@ -110,36 +110,50 @@ fn check_list(lines: [Str], groups: [StillGroup], max_groups: Size) {
   expect hidden.sorted() == groups[shown.size..].map(group => group.members.size).sorted()
 }
 
-// The line that picks one of the members, if there are any.
-fn pick_line(lives: [Life], members: [Int], state: Str) -> Text? {
-  last = lives[0].size - 1
-  process = try (members.first_where(p => lives[p][last] is not none) else members.first())
-  company = if members.size == 1 { "" } else { " (one of {members.size})" }
-  "  {process}: {state}{company}"
+// The processes that one pick is made from, and what's said of them.
+data Candidates { members: List<Int>, state: Text }
+
+fn Candidates.of_group(group: StillGroup, state: Str) -> Candidates {
+  Candidates { members: group.members, state: "{state} in {last_calls(group.place)}" }
 }
+
+fn is_gone(life: Life) -> Bool { life is [.., none, none] }
 
 fn last_calls(place: Place) -> Text { stack(place.frames).last_items(2).join(" > ") }
 
-fn pick_lines(lives: [Life]) -> List<Text> {
-  var lines = unusual_groups(lives)
-    .map(group => pick_line(lives, group.members, "stuck in {last_calls(group.place)}"))
-
-  if doubtful_groups(lives).first() is some(first) {
-    lines.push(pick_line(lives, first.members, "possibly stuck in {last_calls(first.place)}"))
-  }
-
+fn candidates_in_order(lives: [Life]) -> List<Candidates> {
   silent = numbers_where(lives.size, p => answers_of(lives[p]).is_empty())
-  lines.push(pick_line(lives, silent, "missing from every sample"))
-  if common_groups(lives) is [_, .., smallest] {
-    lines.push(pick_line(lives, smallest.members, "waiting in {last_calls(smallest.place)}"))
+  vanished = numbers_where(lives.size, p => is_gone(lives[p]) and not silent.has(p))
+  moving = movers(lives).filter(p => not is_gone(lives[p]))
+  common = common_groups(lives)
+
+  var kinds = unusual_groups(lives).map(group => Candidates.of_group(group, "stuck"))
+  if doubtful_groups(lives).first() is some(first) {
+    kinds.push(Candidates.of_group(first, "possibly stuck"))
   }
 
-  if common_groups(lives).first() is some(largest) {
-    lines.push(pick_line(lives, largest.members, "waiting in {last_calls(largest.place)}"))
+  kinds.push(Candidates { members: silent, state: "missing from every sample" })
+  kinds.push(Candidates { members: vanished, state: "missing from the last two samples" })
+  if common.size >= 2 {
+    kinds.push(Candidates.of_group(common[common.size - 1], "waiting"))
   }
 
-  lines.push(pick_line(lives, movers(lives), "still moving"))
-  copy lines.filter_map(line => line).first_items(5)
+  if common.size >= 1 { kinds.push(Candidates.of_group(common[0], "waiting")) }
+  kinds + [Candidates { members: moving, state: "still moving" }]
+}
+
+fn pick_lines(lives: [Life]) -> List<Text> {
+  last = lives[0].size - 1
+  var lines = List<Text>(), picked = List<Int>()
+  for kind in candidates_in_order(lives) {
+    free = kind.members.filter(p => not picked.has(p))
+    process = (free.first_where(p => lives[p][last] is not none) else free.first()) else continue
+    company = if kind.members.size == 1 { "" } else { " (one of {kind.members.size})" }
+    lines.push("  {process}: {kind.state}{company}")
+    picked.push(process)
+  }
+
+  copy lines.first_items(5)
 }
 
 // Checks all that's printed after the samples.
