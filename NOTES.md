@@ -17,10 +17,11 @@
 11. A refused run leaves the file that `--save` names alone.
 12. The report never names a call that was made inside a folded call.
 13. When no call is folded, the report is just as it is without `--fold`.
+14. A process that's missing from both of the last two samples is never called still moving.
 
 ## Other rules
 - A process "never moved" if it answered for at least two samples, with the same stack every time. One answer shows nothing either way.
-- One move counts for the whole run, so a process that moves and then hangs is "still moving", unless `--from` skips the move.
+- One move counts for the whole run, so a process that moves and then hangs is "still moving", unless `--from` skips the move or it's missing from the last two samples.
 - Each hidden group's own size is given, and not just their total.
 - The findings, and so rule 4, go only by what reaches the top. A lower collector passes up who moved, but not who answered twice, and what it knows is lost if its reports are.
 - Rule 5 needs messages to get through. If eight asks in a row go unanswered, through loss or delay, the process is missing from that sample. It's asked again in the next.
@@ -35,7 +36,8 @@
 - The doubtful list comes straight after the unusual one, and only when it has a group. Each list has its own allowance of `--groups`.
 - A shortened tree keeps the groups that have stuck processes first, and then the largest. Doubtful processes aren't marked or counted as stuck there, or kept first.
 - Unusual and doubtful groups are listed smallest first, with ties going to the one that has the lowest process. Common groups are listed in just the opposite order.
-- At most five processes are picked: one from each unusual group, smallest first, then one from the first doubtful group, one that's missing from every sample, one from the last common group if there are several, even if it's hidden, one from the first, and one that moves. Each is the lowest-numbered of its kind that answered in the last sample, or else just the lowest. None is picked twice. The one that moves is chosen and counted among those that are in some sample.
+- At most five processes are picked: one from each unusual group, smallest first, then one from the first doubtful group, one that's missing from every sample, one that has vanished, one from the last common group if there are several, even if it's hidden, one from the first, and one that moves. Each is the lowest-numbered of its kind that answered in the last sample, or else just the lowest. None is picked twice. The one that moves is chosen and counted among those that are in at least one of the last two samples, or in the only one.
+- A process has vanished if it's in some sample that was taken, but missing from both of the last two, whether or not it moved. A late stack doesn't help. Its pick's "one of N" counts all that have vanished, even those that are picked for another reason.
 - Delays are whole milliseconds.
 - Counts on the command line go up to 2,147,483,647, as MPI's process numbers do, though memory runs out long before.
 - A bad option exits with 2, as does asking for more crashes than there are collectors. Finding stuck processes still exits with 0.

@@ -152,6 +152,11 @@ missing list of at least half of the samples: 2 of 4, or 3 of 5. A stack that ca
 sample doesn't help. Doubtful groups have their own list, headed "Possibly stuck", and a tree
 doesn't mark them.
 
+Up to five processes are picked to debug, and none twice. They come in this order: one from each
+unusual group, one from the first doubtful group, one that's missing from every sample, one that
+*vanished* (it's in some sample, but neither of the last two), one from the smallest common group,
+one from the largest, and one that's still moving.
+
 | In src/ | |
 |-|-|
 | collector, messages, layout | the rules that each node follows, and the shape of the tree |
@@ -165,6 +170,8 @@ doesn't mark them.
   `-n 16 --delay 800ms`.
 - The pick from the smallest common group is a guess. A hung machine can be too large to be unusual,
   but that group may just as well be bystanders too.
+- So is the pick that's missing from the last two samples, since lost or late messages can make a
+  healthy process vanish.
 - In a tiny job, the rare process may be the bystander. `--job deadlock -n 3` calls it stuck, and
   the deadlocked pair waiting.
 
@@ -204,7 +211,10 @@ its word matches the job's real stacks is only tested.
 - A group of two or more is common if it's over half of the processes that moved or never moved.
 - At most five processes are picked to debug, and none twice. One that's called stuck is in an
   unusual group, possibly stuck in a doubtful one, and waiting in a common one. One that's called
-  missing is in no sample, and one that's called moving has moved.
+  missing from every sample is in none, and one that's missing from the last two has vanished. One
+  that's called still moving has moved, and isn't missing from both of the last two.
+- Unless all five picks are used, there's one in every unusual group, the first doubtful group, and
+  the smallest and largest common groups, and one among the vanished if there are any.
 
 **Proved of shortening and folding:**
 - A shortened tree shows each group or keeps its size. Before folding, each group or fork that it
@@ -227,8 +237,9 @@ collector's report is for the sample that was asked for.
   the shortening of its lists. Tests read it back, and compare it with a plain model of the job.
 - The report names no call inside a folded one. Folding changes nothing else in the report, and
   nothing that's saved.
-- Which processes are picked, and that any are; which groups a shortened tree keeps; and which fork
-  a hidden size hangs from.
+- The order of the picks, which process stands for its kind, and that the always missing and the
+  moving get a pick.
+- Which groups a shortened tree keeps, and which fork a hidden size hangs from.
 - The 50 ms and the eight asks in "How it works", and which collectors the report says stopped
   answering.
 - Speed: adopting in a large job, and recordings of 100,000 different two-call stacks or 1,000

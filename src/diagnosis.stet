@@ -10,6 +10,7 @@ pub type Reason =
   | stuck(Group)
   | possibly_stuck(Group)
   | always_missing(Ranges)
+  | vanished(Ranges)
   | waiting(Group)
   | moving(Ranges)
 
@@ -98,6 +99,7 @@ pub spec fn Pick.is_fair(
       and common.size > 0
       and (identical(common[0], group) or identical(common[common.size - 1], group))
     :always_missing(_) => every sample in outcome.samples { sample.missing.holds(@process) }
+    :vanished(_) => has_vanished(outcome.samples, @process)
     :moving(_) => outcome.moved.holds(@process)
       and any sample in outcome.samples { not sample.missing.holds(@process) }
   }
@@ -257,7 +259,6 @@ fn choose_picks(
   outcome: Outcome,
   last: Sample,
 ) -> List<Pick> {
-  proved require identical(outcome.samples.last(), some(last))
   claim result.size <= max_picks and are_distinct(result)
   claim every chosen in result { chosen.is_fair(unusual, doubtful, common, outcome) }
   claim every chosen in result {
@@ -279,25 +280,19 @@ fn choose_picks(
   claim if common.last() is some(smallest) { represents(result, smallest.processes) }
   claim if common.first() is some(largest) { represents(result, largest.processes) }
 
-  var always_missing = last.missing
-  for at, sample in outcome.samples {
-    invariant every p: Int {
-      always_missing.holds(p)
-        == (last.missing.holds(p) and every done in outcome.samples[..at] { done.missing.holds(p) })
-    }
-
-    always_missing = always_missing.intersection(sample.missing)
-  }
+  always_missing = missing_from_all(outcome.samples)
+  gone = missing_from_all(outcome.samples.last_items(2))
 
   // The suspects come first, and then ordinary processes to compare them with.
   var reasons = unusual.map(group => Reason.stuck(group))
   if doubtful.first() is some(smallest) { reasons.push(:possibly_stuck(smallest)) }
   reasons.push(:always_missing(always_missing))
+  reasons.push(:vanished(gone.minus(always_missing)))
   if common is [_, .., smallest] { reasons.push(:waiting(smallest)) }
   if common.first() is some(largest) { reasons.push(:waiting(largest)) }
-  reasons.push(:moving(outcome.moved.minus(always_missing)))
+  reasons.push(:moving(outcome.moved.minus(gone)))
 
-  // A process whose answers were all late can be both stuck and missing from every sample.
+  // A process that never moved can also have vanished, or be in no sample if its answers were late.
   var picks = List<Pick>(), taken = ranges.empty()
   for at, reason in reasons {
     invariant are_distinct(picks)
@@ -316,10 +311,29 @@ fn choose_picks(
   picks
 }
 
+fn missing_from_all(samples: [Sample]) -> Ranges {
+  require not samples.is_empty()
+  claim every p: Int {
+    result.holds(p) == every sample in samples { sample.missing.holds(p) }
+  }
+
+  var missing = samples[0].missing
+  for at, sample in samples {
+    invariant every p: Int {
+      missing.holds(p)
+        == (samples[0].missing.holds(p) and every done in samples[..at] { done.missing.holds(p) })
+    }
+
+    missing = missing.intersection(sample.missing)
+  }
+
+  missing
+}
+
 pub fn Reason.processes(self) -> Ranges {
   match self {
     :stuck(group) | :possibly_stuck(group) | :waiting(group) => group.processes
-    :always_missing(processes) | :moving(processes) => processes
+    :always_missing(processes) | :vanished(processes) | :moving(processes) => processes
   }
 }
 

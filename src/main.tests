@@ -153,11 +153,13 @@ test "a process that's both stuck and missing from every sample is picked once" 
     expect sections("-n 16 --job deadlock --delay 700ms --seed 133")[5].lines()[1..] == [
       "  0: stuck in MPI_Ssend > futex_wait (one of 2)",
       "  3: missing from every sample (one of 3)",
+      "  2: missing from the last two samples (one of 2)",
       "  1: waiting in MPI_Allreduce > futex_wait (one of 14)",
     ]
     expect sections("-n 16 --job deadlock --delay 1500ms --seed 21")[6].lines()[1..] == [
       "  0: possibly stuck in MPI_Ssend > futex_wait (one of 2)",
       "  1: missing from every sample (one of 11)",
+      "  6: missing from the last two samples (one of 2)",
       "  2: waiting in MPI_Allreduce > futex_wait (one of 14)",
     ]
   })

@@ -110,6 +110,7 @@ fn picks_section(picks: [Pick], room: Room) -> Text {
       :stuck(group) => "stuck in {innermost(group, room)}"
       :possibly_stuck(group) => "possibly stuck in {innermost(group, room)}"
       :always_missing(_) => "missing from every sample"
+      :vanished(_) => "missing from the last two samples"
       :waiting(group) => "waiting in {innermost(group, room)}"
       :moving(_) => "still moving"
     }

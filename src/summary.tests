@@ -251,7 +251,8 @@ test "the doubtful pick counts toward the five, and a large group is never doubt
   ]
 
   (stuck_count, last_pick) = each(
-    (3, "  1: waiting in helper > solve (one of 7)"),
+    (2, "  2: waiting in helper > solve (one of 7)"),
+    (3, "  1: missing from the last two samples (one of 8)"),
     (4, "  0: possibly stuck in main > barrier"),
     (5, "  12: stuck in solve > barrier"),
   )

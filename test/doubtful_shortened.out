@@ -24,4 +24,5 @@ Processes to debug:
   45: stuck in MPI_Waitall > futex_wait
   18: possibly stuck in progress_engine > sched_yield
   24: missing from every sample
-  1: still moving (one of 58)
+  11: missing from the last two samples (one of 11)
+  1: still moving (one of 48)

@@ -19,5 +19,6 @@ Never moved, but too common to be unusual:
 
 Processes to debug:
   0: missing from every sample (one of 3,526)
+  22: missing from the last two samples (one of 327)
   180: waiting in MPI_Allreduce > futex_wait (one of 22)
   3088: still moving

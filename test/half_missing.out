@@ -34,4 +34,5 @@ Possibly stuck, but missing from at least half of the samples:
 Processes to debug:
   2: stuck in MPI_Waitall > futex_wait
   1: possibly stuck in pack_buffer > pthread_mutex_lock
+  0: missing from the last two samples (one of 2)
   3: still moving

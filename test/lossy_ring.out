@@ -32,4 +32,5 @@ Processes to debug:
   2879: stuck in pack_buffer > pthread_mutex_lock
   2880: stuck in MPI_Waitall > futex_wait
   3019: possibly stuck in progress_engine > sched_yield
-  0: still moving (one of 4,073)
+  1: missing from the last two samples (one of 250)
+  0: still moving (one of 3,832)

@@ -19,5 +19,6 @@ Never moved, but too common to be unusual:
 Processes to debug:
   1: stuck in MPI_Ssend > futex_wait (one of 2)
   4: missing from every sample
+  6: missing from the last two samples
   2: waiting in MPI_Allreduce > futex_wait (one of 5)
   0: still moving
