@@ -631,3 +631,20 @@ const pick_order_output: Str = embed "../test/pick_order.out"
 test "the vanished come between the always missing and the last common group" with scenarios {
   check_report("", pick_order_recording, pick_order_output)
 }
+
+const first_suspect_recording: Str = embed "../test/first_suspect.txt"
+const first_suspect_output: Str = embed "../test/first_suspect.out"
+
+test "each shortened tree keeps the first suspects that its sample has" with scenarios {
+  check_report("--groups 2 --every-sample", first_suspect_recording, first_suspect_output)
+}
+
+test "a lone stuck process is drawn among ten stuck pairs" with scenarios {
+  pairs = List.filled_by(10, n => "{2 * n}-{2 * n + 1} main;pair_{n}\n").join("")
+  sample = "sample\n{pairs}20 main;lone\n21-99 main;MPI_Barrier\n"
+  with_tool(() => {
+    write_file("hang.txt", "processes 100\n{sample}{sample}")
+    expect sections("--stacks hang.txt")[1].lines().last_items(2)
+      == ["    1  ├─ lone  [20]  ← stuck", "   81  └─ … hidden: 1 group of 79, 1 group of 2"]
+  })
+}
