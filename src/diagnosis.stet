@@ -354,9 +354,10 @@ fn pick(reason: Reason, taken: Ranges, missing: Ranges) -> Pick? {
   Pick { process, reason }
 }
 
-// Every process in an unusual group.
-pub fn Diagnosis.suspects(self) -> Ranges {
-  claim every p: Int { result.holds(p) == is_grouped(@unusual, p) }
+// The processes of each unusual group, in the list's order.
+pub fn Diagnosis.suspects(self) -> List<Ranges> {
+  claim result.size == @unusual.size
+  claim every at, group in @unusual { identical(result[at], group.processes) }
 
-  ranges.union_of(@unusual.map(group => group.processes))
+  @unusual.map(group => group.processes)
 }

@@ -27,7 +27,7 @@ test "small groups are unusual, and are picked before the rest" {
 
   expect labels(diagnosis.unusual) == ["9", "5-8"]
   expect labels(diagnosis.common) == ["0-4"]
-  expect diagnosis.suspects().label(9) == "5-9"
+  expect diagnosis.suspects().map(set => set.label(9)) == ["9", "5-8"]
   expect picked(diagnosis) == [9, 5, 10, 0, 11]
 }
 

@@ -131,34 +131,35 @@ fn passes_through(place: Place, frames: Str) -> Bool {
 }
 
 // Checks a drawn tree against where its processes really are. The groups that it shows have to be
-// those with suspects in them, and then the largest, for as long as there's room.
-pub fn check_picture(picture: Str, places: [Place?], suspects: [Int], max_groups: Int) {
+// those with suspects in them, in the suspects' order, and then the largest, while there's room.
+pub fn check_picture(picture: Str, places: [Place?], suspects: [List<Int>], max_groups: Int) {
   reading = read_picture(picture)
   for frames, processes in reading.forks {
     expect processes
       == numbers_where(places.size, p => places[p] is some(place) and passes_through(place, frames))
   }
 
-  var shown = List<(Bool, Int)>(), left_out = List<(Bool, Int)>(), hidden = List<(Text, Int)>()
+  var shown = List<(Int, Int)>(), left_out = List<(Int, Int)>(), hidden = List<(Text, Int)>()
   for place in Place.all {
     there = numbers_where(places.size, p => places[p] == place)
     if there.is_empty() { continue }
-    stuck = there.count(p => suspects.has(p))
+    stuck = there.count(p => suspects.any(group => group.has(p)))
+    turn = suspects.find_where(group => group.any(p => there.has(p))) else suspects.size
     if reading.shown.get(place.frames) is some(listed) {
       expect listed == there and reading.stuck[place.frames] == stuck
-      shown.push((stuck > 0, there.size))
+      shown.push((turn, -there.size))
     } else {
       forks = reading.forks.keys().filter(frames => passes_through(place, frames))
       nearest = forks.max_by(frames => frames.size) else panic("a group is left out with no trace")
       hidden.push((nearest, there.size))
-      left_out.push((stuck > 0, there.size))
+      left_out.push((turn, -there.size))
     }
   }
 
   expect reading.hidden.sorted() == hidden.sorted()
   expect reading.shown.size == shown.size
   expect shown.size == min(max_groups, shown.size + hidden.size)
-  expect shown.all(kept => left_out.all(other => kept >= other))
+  expect shown.all(kept => left_out.all(other => kept <= other))
 }
 
 // Reads a line such as "… hidden: 1 group of 90, 3 groups of 16".

@@ -1,6 +1,7 @@
 // Shortens a call tree for display. Runs of calls become one line, and the groups that there's no
 // room for leave their sizes behind.
 import ./calls { CallTree, Stack }
+import ./layout { Positive }
 import ./ranges { Ranges }
 
 // `frames` are the calls that lead to a part from the fork above it.
@@ -49,7 +50,7 @@ pub spec fn Outline.times_listed(self, p: Int) -> Int {
 }
 
 // Shows up to `max_groups` groups: first those with suspects in them, and then the largest.
-pub fn shorten(tree: CallTree, suspects: Ranges, max_groups: Size) -> Outline {
+pub fn shorten(tree: CallTree, suspects: [Ranges], max_groups: Positive) -> Outline {
   // Every group is either shown, or hidden with its size given.
   claim every size: Int {
     if size > 0 { result.accounts_for(size) == groups_in(tree, size) }
@@ -59,12 +60,16 @@ pub fn shorten(tree: CallTree, suspects: Ranges, max_groups: Size) -> Outline {
   claim result.is_true_to(tree)
   claim every p: Int { result.times_listed(p) <= 1 }
 
+  // However short the outline is, it shows each of the first suspects that the tree has.
+  claim every p: Int {
+    if suspects.first() is some(first) and first.holds(p) and tree.processes.holds(p) {
+      result.times_listed(p) == 1
+    }
+  }
+
+  stuck = ranges.union_of(suspects)
   ranked = tree.groups().sorted_by(
-    group => (
-      group.processes.intersection(suspects).is_empty(),
-      -group.processes.count(),
-      group.stack,
-    )
+    group => (group.processes.intersection(stuck).is_empty(), -group.processes.count(), group.stack)
   )
 
   shown = ranges.union_of(ranked.first_items(max_groups).map(group => group.processes))
@@ -83,6 +88,12 @@ fn outline_of(tree: CallTree, take frames: Stack, shown: Ranges) -> Outline {
   claim every p: Int {
     result.times_listed(p) <= if tree.processes.holds(p) { 1 } else { 0 }
   }
+
+  claim every p: Int {
+    if shown.holds(p) and tree.processes.holds(p) { result.times_listed(p) == 1 }
+  }
+
+  claim every p: Int { result.times_listed(p) >= 0 }
 
   if tree.calls.is_empty() {
     prove every above: CallTree, p: Int {
@@ -128,6 +139,15 @@ fn outline_of(tree: CallTree, take frames: Stack, shown: Ranges) -> Outline {
     invariant every p: Int {
       parts.sum(part => part.times_listed(p))
         <= if tree.ending.holds(p) or calls.reaches(tree.calls[..at], p) { 1 } else { 0 }
+    }
+
+    invariant every p: Int {
+      parts.sum(part => part.times_listed(p))
+        >= if shown.holds(p) and (tree.ending.holds(p) or calls.reaches(tree.calls[..at], p)) {
+          1
+        } else {
+          0
+        }
     }
 
     if call.tree.processes.intersection(shown).is_empty() {

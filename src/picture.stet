@@ -10,11 +10,12 @@ pub data Room { groups: Positive, ranges: Positive, folds: List<Prefix> = [] }
 
 type Canvas { suspects: Ranges, room: Room, count_width: Size, text: Text = "" }
 
-pub fn draw(tree: CallTree, suspects: Ranges, room: Room) -> Text {
+// `suspects` has the processes of each unusual group, in the order of their list.
+pub fn draw(tree: CallTree, suspects: [Ranges], room: Room) -> Text {
   if tree.processes.is_empty() { return "" }
 
   count_width = "{tree.processes.count()}".size
-  var canvas = Canvas { suspects, room, count_width }
+  var canvas = Canvas { suspects: ranges.union_of(suspects), room, count_width }
   canvas.add(outline.shorten(tree, suspects, room.groups), [], "", "")
   canvas.text
 }

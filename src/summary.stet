@@ -63,7 +63,7 @@ fn overview(plan: Plan, outcome: Outcome, room: Room) -> Text {
   text
 }
 
-fn sample_section(number: Int, sample: Sample, suspects: Ranges, room: Room) -> Text {
+fn sample_section(number: Int, sample: Sample, suspects: [Ranges], room: Room) -> Text {
   reported = sample.tree.processes.count().with_commas()
   missing = "{sample.missing.count().with_commas()} missing"
   label = if sample.missing.is_empty() { "" } else { "  [{sample.missing.label(room.ranges)}]" }

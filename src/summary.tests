@@ -83,7 +83,7 @@ fn check_sample(section: Str, lives: [Life], index: Int, max_groups: Int) {
     == "Sample {index + 1}: {lives.size - missing.size} reported, {missing.size} missing"
   expect expand((label else "").trim_suffix("]")) == missing
 
-  suspects = unusual_groups(lives).flat_map(group => group.members)
+  suspects = unusual_groups(lives).map(group => group.members)
   check_picture(drawing else "", lives.map(life => life[index]), suspects, max_groups)
 }
 
