@@ -18,6 +18,7 @@
 12. The report never names a call that was made inside a folded call.
 13. When no call is folded, the report is just as it is without `--fold`.
 14. A process that's missing from both of the last two samples is never called still moving.
+15. If the first unusual group has a process in a sample, that sample's tree shows it, however short the tree is.
 
 ## Other rules
 - A process "never moved" if it answered for at least two samples, with the same stack every time. One answer shows nothing either way.
@@ -34,7 +35,7 @@
 - A group's size is of those known never to have moved.
 - Groups aren't split. One process that's in more than half of the samples makes its whole group unusual, and a group over the limit is common however often it's missing.
 - The doubtful list comes straight after the unusual one, and only when it has a group. Each list has its own allowance of `--groups`.
-- A shortened tree keeps the groups that have stuck processes first, and then the largest. Doubtful processes aren't marked or counted as stuck there, or kept first.
+- A shortened tree keeps the groups that have stuck processes first, in the order of the unusual list, and then the largest. An unusual group with none of its processes in a sample takes up no room in that tree. Doubtful processes aren't marked or counted as stuck there, or kept first.
 - Unusual and doubtful groups are listed smallest first, with ties going to the one that has the lowest process. Common groups are listed in just the opposite order.
 - At most five processes are picked: one from each unusual group, smallest first, then one from the first doubtful group, one that's missing from every sample, one that has vanished, one from the last common group if there are several, even if it's hidden, one from the first, and one that moves. Each is the lowest-numbered of its kind that answered in the last sample, or else just the lowest. None is picked twice. The one that moves is chosen and counted among those that are in at least one of the last two samples, or in the only one.
 - A process has vanished if it's in some sample that was taken, but missing from both of the last two, whether or not it moved. A late stack doesn't help. Its pick's "one of N" counts all that have vanished, even those that are picked for another reason.

@@ -219,6 +219,8 @@ its word matches the job's real stacks is only tested.
 **Proved of shortening and folding:**
 - A shortened tree shows each group or keeps its size. Before folding, each group or fork that it
   shows has its own stack and just its own processes. No process is in two of its groups.
+- However short a tree is, it keeps the group of each process of the first unusual group that's in
+  its sample. A label can still count that process in its `+N more`.
 - Folding one stack keeps just its calls up to and including the outermost folded one, or all of
   them if none is folded, and says whether any were left out.
 
@@ -239,7 +241,7 @@ collector's report is for the sample that was asked for.
   nothing that's saved.
 - The order of the picks, which process stands for its kind, and that the always missing and the
   moving get a pick.
-- Which groups a shortened tree keeps, and which fork a hidden size hangs from.
+- Which other groups a shortened tree keeps, and which fork a hidden size hangs from.
 - The 50 ms and the eight asks in "How it works", and which collectors the report says stopped
   answering.
 - Speed: adopting in a large job, and recordings of 100,000 different two-call stacks or 1,000

@@ -49,7 +49,8 @@ pub spec fn Outline.times_listed(self, p: Int) -> Int {
   }
 }
 
-// Shows up to `max_groups` groups: first those with suspects in them, and then the largest.
+// Shows up to `max_groups` groups: first those with suspects in them, in the order of `suspects`,
+// and then the largest. Each set of suspects never moved, so it's all within one group.
 pub fn shorten(tree: CallTree, suspects: [Ranges], max_groups: Positive) -> Outline {
   // Every group is either shown, or hidden with its size given.
   claim every size: Int {
@@ -67,13 +68,13 @@ pub fn shorten(tree: CallTree, suspects: [Ranges], max_groups: Positive) -> Outl
     }
   }
 
-  stuck = ranges.union_of(suspects)
-  ranked = tree.groups().sorted_by(
-    group => (group.processes.intersection(stuck).is_empty(), -group.processes.count(), group.stack)
-  )
-
-  shown = ranges.union_of(ranked.first_items(max_groups).map(group => group.processes))
-  outline_of(tree, [], shown)
+  present = suspects.filter(group => not group.intersection(tree.processes).is_empty())
+  kept = present.first_items(max_groups)
+  stuck = ranges.union_of(kept)
+  others = tree.groups().filter(group => group.processes.intersection(stuck).is_empty())
+  ranked = others.sorted_by(group => (-group.processes.count(), group.stack))
+  largest = ranked.first_items(max_groups - kept.size).map(group => group.processes)
+  outline_of(tree, [], stuck.union(ranges.union_of(largest)))
 }
 
 fn outline_of(tree: CallTree, take frames: Stack, shown: Ranges) -> Outline {
