@@ -648,3 +648,12 @@ test "a lone stuck process is drawn among ten stuck pairs" with scenarios {
       == ["    1  ├─ lone  [20]  ← stuck", "   81  └─ … hidden: 1 group of 79, 1 group of 2"]
   })
 }
+
+test "a second recording to read, or file to save, is refused" with scenarios {
+  with_tool(() => {
+    for name in ["a.txt", "b.txt"] { write_file(name, "processes 2\nsample\n0-1 main;solve\n") }
+    check_refused("--stacks a.txt --stacks b.txt", "", "--stacks")
+    check_refused("-n 4 --save a --save b", "", "--save")
+    expect read_file("a") is none and read_file("b") is none
+  })
+}
