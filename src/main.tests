@@ -657,3 +657,39 @@ test "a second recording to read, or file to save, is refused" with scenarios {
     expect read_file("a") is none and read_file("b") is none
   })
 }
+
+type FileOption = stacks | save
+type Spelling = apart | joined | dash
+type Mentions = List<(FileOption, Spelling)> where it.size <= 4
+
+fn mention(option: FileOption, spelling: Spelling) -> Text {
+  match spelling {
+    :apart => "--{option.name} {option.name}_apart"
+    :joined => "--{option.name}={option.name}_joined"
+    :dash => "--{option.name} -"
+  }
+}
+
+// Other options can still be repeated, and a value that looks like --stacks or --save isn't one.
+test "each file that's named is used, or else the run is refused" (mentions: Mentions)
+    with scenarios {
+  named = mentions.map(((option, spelling)) => mention(option, spelling)).join(" ")
+  arguments = "--seed 2 --seed 3 --fold=--stacks --fold=--save --fold save {named}"
+  repeated = FileOption.all.filter(option => mentions.count(each => each.0 == option) > 1)
+  with_tool(() => {
+    for name in ["stacks_apart", "stacks_joined"] { write_file(name, tidy_recording) }
+    small_job = if mentions.any(each => each.0 is :stacks) { "" } else { "-n 9" }
+    result = run_command("{arguments} {small_job}", tidy_recording)
+    if repeated.is_empty() {
+      expect result.exit_code == 0 and result.stderr == ""
+    } else {
+      expect result.exit_code == 2 and result.stdout == ""
+      expect repeated.any(option => result.stderr.contains("--{option.name}"))
+    }
+
+    for spelling in Spelling.all[..2] {
+      expect (read_file("save_{spelling.name}") is not none)
+        == (repeated.is_empty() and mentions.has((:save, spelling)))
+    }
+  })
+}
