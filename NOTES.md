@@ -45,6 +45,7 @@
 - A recording is refused with exit code 2, nothing on standard output and the number of its first bad line, even if that's in a sample that `--from` skips. For a process that's listed twice, the bad line is the one that repeats it.
 - A recording may begin with a byte-order mark, its numbers may have leading zeros, and any run of spaces and tabs may follow `processes`.
 - `--job`, `-n` and `--samples` are refused with `--stacks`, even at their default values. `--from` is refused without it, or if there's no such sample.
+- A second `--stacks` or `--save` is refused with exit code 2, even with the same value. Any other option that takes one value keeps its last.
 - The samples that `--from` skips count for nothing, so crashes come in those that are taken. Headings keep the recording's numbers, but a saved recording starts again from 1.
 - The recording is saved before the report is printed. If it can't be, the run exits with 1, prints no report and leaves any old file as it was.
 - Five samples with a line for each of 100,000 processes take seconds, not minutes, in any order, and even if no two stacks are the same.

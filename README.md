@@ -107,7 +107,8 @@ place of `--job`, `-n` and `--samples`, and the other options work as usual.
 `--save FILE` keeps any run's samples as a recording, as they reached the top, so without the
 processes that were missing. It replaces the file, and `--save -` prints the recording in place of
 the report. Reading it back gives the same samples. The findings can differ if the first run had
-faults, since it may have learned from stacks that were in no sample.
+faults, since it may have learned from stacks that were in no sample. Giving `--stacks` or `--save`
+more than once exits with 2.
 
 Time and memory go by the processes, the samples and the depth of the stacks. Five samples with a
 line for each of 100,000 processes take about 10 seconds and 1 GB with stacks of 22 calls, or 25

@@ -45,6 +45,18 @@ Options is cli.Cli {
 
 fn Options.first_sample(self) -> Positive { @from else 1 }
 
+// `cli.read` keeps a repeated option's last value, which would silently ignore a file. It takes no
+// value that looks like an option unless it's joined to its own, so counting the names is exact.
+fn read_options() -> Options {
+  for name in ["--stacks", "--save"] {
+    if Env.args().count(argument => argument.cut('=').0 == name) > 1 {
+      fail cli.invalid("stuck", "{name} can't be given more than once")
+    }
+  }
+
+  cli.read<Options>("stuck")
+}
+
 data Run { plan: Plan, outcome: Outcome }
 
 fn plan_run(
@@ -147,10 +159,10 @@ fn take_samples(options: Options) -> Run {
 
 fn main() -> u8 {
   // A run that's refused saves nothing.
-  claim before io.save_or_print(_, _) { take_samples returned _ }
+  claim before io.save_or_print(_, _) { read_options returned _ and take_samples returned _ }
   claim never uses files except [files.read, io.save_or_print]
 
-  options = cli.read<Options>("stuck") catch e { return cli.report(e) }
+  options = read_options() catch e { return cli.report(e) }
   run = take_samples(options) catch e {
     return match e {
       cli.Error(refusal) => cli.report(refusal)
