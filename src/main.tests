@@ -693,3 +693,11 @@ test "each file that's named is used, or else the run is refused" (mentions: Men
     }
   })
 }
+
+const deep_fork_output: Str = embed "../test/deep_fork.out"
+
+test "a process is singled out by the last of its 1,000 calls" with scenarios {
+  deep = "main" + ";rec".repeat(998)
+  sample = "sample\n0-1336,1338-4095 {deep};poll\n1337 {deep};lock\n"
+  check_report("--fold rec", "processes 4096\n{sample.repeat(3)}", deep_fork_output)
+}
