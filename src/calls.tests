@@ -26,6 +26,14 @@ test "a merge lists each process once, with its stack from the first tree that h
   }
 }
 
+fn branch_count(tree: CallTree) -> Int { tree.calls.sum(call => 1 + branch_count(call.tree)) }
+
+// Every collector keeps trees, so a large job can't afford a branch for each call of a deep stack.
+test "a tree's size goes by how many stacks it has, and not by their depth" (places: List<Place?>) {
+  tree = tree_of(places)
+  expect branch_count(tree) <= 2 * tree.groups().size
+}
+
 test "taking processes out leaves no empty branch" {
   tree = tree_of([:barrier, :exit, :helper]).without(set_of([0, 2]))
   expect tree == tree_of([none, :exit])
