@@ -48,7 +48,8 @@
 - A second `--stacks` or `--save` is refused with exit code 2, even with the same value. Any other option that takes one value keeps its last.
 - The samples that `--from` skips count for nothing, so crashes come in those that are taken. Headings keep the recording's numbers, but a saved recording starts again from 1.
 - The recording is saved before the report is printed. If it can't be, the run exits with 1, prints no report and leaves any old file as it was.
-- Five samples with a line for each of 100,000 processes take seconds, not minutes, in any order, and even if no two stacks are the same.
+- Five samples with a line for each of 100,000 processes take seconds, not minutes, in any order, and even if no two stacks are the same, so long as the stacks are shallow.
+- Five samples of 100,000 processes that share a stack of 1,000 calls take under a minute and 4 GB, also when a few are elsewhere. Very long files, deep stacks that mostly differ and slow networks have the limits in README.md.
 - `--fold` changes only how stacks are written. Who moved, the groups, their order, `--groups` and the picks all go by whole stacks, so two groups can be written alike.
 - In a tree, stacks that end at a folded call are still `(no further call)`. Those that end at a fork inside it are `…`.
 - A prefix isn't trimmed, so one that's just a space is accepted. An empty one is refused even with `--save -`, which prints no report.

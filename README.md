@@ -54,8 +54,8 @@ tmp/main --help
 ```
 
 The same options give the same run, and `--seed` gives another. 4,096 processes take under a tenth
-of a second, 100,000 about 3 seconds, and a million about 35 seconds and 950 MB. A slow
-network costs more, since every repeated answer is compared: `--delay 1s` takes 15 to 20 times as
+of a second, 100,000 about 2 seconds, and a million about 30 seconds and 650 MB. A slow
+network costs more, since every repeated answer is compared: `--delay 1s` takes 20 to 30 times as
 long.
 
 ## Examining your own job
@@ -110,9 +110,20 @@ the report. Reading it back gives the same samples. The findings can differ if t
 faults, since it may have learned from stacks that were in no sample. Giving `--stacks` or `--save`
 more than once exits with 2.
 
-Time and memory go by the processes, the samples and the depth of the stacks. Five samples with a
-line for each of 100,000 processes take about 10 seconds and 1 GB with stacks of 22 calls, or 25
-seconds and 3 GB if those are all different. 30,000 processes at 1,000 calls take 45 seconds and 4 GB.
+Deep stacks cost little when most processes share a line. The limits are very long files, deep stacks
+that mostly differ, and slow networks. Each call that's written in the file takes about 75 bytes of
+memory, so a file of over 50 million calls needs more than 4 GB. For five samples:
+
+| The recording | Takes about |
+|-|-|
+| 100,000 processes on one line of 1,000 calls, or with a few elsewhere | 3 seconds and 50 MB |
+| The same, with `--delay 1s` | 50 seconds and 600 MB |
+| A line for each of 100,000 processes, with the same 22 calls | 3 seconds and 700 MB |
+| The same, with stacks that all differ | 6 to 14 seconds and 1.3 GB |
+| A line for each of 30,000 processes, with 1,000 calls that differ (290 MB) | 13 seconds and 11 GB |
+
+Thousands of deep stacks that part ways at hundreds of depths are slower still: two samples of 4,000
+such stacks take about 10 seconds.
 
 ## Leaving out the inside of library calls
 `--fold PREFIX` *folds* each call whose name begins with PREFIX, in a made-up or a recorded job. The
@@ -161,7 +172,7 @@ one from the largest, and one that's still moving.
 | In src/ | |
 |-|-|
 | collector, messages, layout | the rules that each node follows, and the shape of the tree |
-| ranges, calls, sample, motion | sets of numbers, merged stacks, and comparing samples |
+| ranges, chain, calls, sample, motion | sets of numbers, runs of calls, merged stacks, and comparing samples |
 | network, simulation, job, faults | the simulated world |
 | diagnosis, outline, fold, picture, summary, main | the findings, and the command that prints them |
 
@@ -245,6 +256,7 @@ collector's report is for the sample that was asked for.
 - Which other groups a shortened tree keeps, and which fork a hidden size hangs from.
 - The 50 ms and the eight asks in "How it works", and which collectors the report says stopped
   answering.
-- Speed: adopting in a large job, and recordings of 100,000 different two-call stacks or 1,000
-  different stacks of 1,000 calls. A job that's both large and deep can take minutes (REVIEWS.md).
+- Speed: adopting in a large job, and recordings of 100,000 different two-call stacks, 1,000
+  different stacks of 1,000 calls, or 100,000 processes that mostly share one stack of 1,000 calls.
+  Memory is only measured by hand.
 - The simulated network's losses and delays, the made-up jobs and the options.

@@ -1,11 +1,19 @@
 // The merged call tree: many processes' stacks, with the calls that they share stored once.
+import ./chain { Chain }
 import ./ranges { Ranges }
 
 // A process's active calls, outermost first.
 pub type Stack = List<Text>
 
-// Trees share their branches, so a merge or a report doesn't copy what it leaves alone.
-pub data Call { frame: Text, tree: Frozen<CallTree> }
+// A call, along with any more that all of its processes go on to make, so a tree's size goes by its
+// forks and not by its depth. Trees share their branches, so a merge or a report doesn't copy what
+// it leaves alone.
+pub data Call { chain: Chain, tree: Frozen<CallTree> }
+
+pub fn Call.frames(self) -> [Text] { @chain.frames() }
+
+// The first of those calls, which tells it from its neighbors.
+fn Call.frame(self) -> read Text { @frames()[0] }
 
 pub type CallTree {
   pub readonly processes: Ranges,  // all whose stacks reach this branch
@@ -28,15 +36,19 @@ pub spec fn reaches(calls: [Call], p: Int) -> Bool {
 pub spec fn are_apart(calls: [Call]) -> Bool {
   every i in 0..calls.size {
     every j in 0..i {
-      calls[j].frame < calls[i].frame and every p: Int {
+      calls[j].frame() < calls[i].frame() and every p: Int {
         not (calls[i].tree.processes.holds(p) and calls[j].tree.processes.holds(p))
       }
     }
   }
 }
 
+spec fn begins_with(stack: [Text], frames: [Text]) -> Bool {
+  frames.size <= stack.size and stack[..frames.size] == frames
+}
+
 spec fn Call.leads_to(self, stack: [Text], p: Int) -> Bool {
-  stack.size > 0 and @frame == stack[0] and @tree.ends_at(stack[1..], p)
+  begins_with(stack, @frames()) and @tree.ends_at(stack[@frames().size..], p)
 }
 
 spec fn leads_to(calls: [Call], stack: [Text], p: Int) -> Bool {
@@ -48,17 +60,18 @@ pub spec fn CallTree.ends_at(self, stack: [Text], p: Int) -> Bool {
   claim if result { @processes.holds(p) }
 
   if stack.size == 0 { return @ending.holds(p) }
-  any call in @calls { call.frame == stack[0] and call.tree.ends_at(stack[1..], p) }
+  any call in @calls {
+    begins_with(stack, call.frames()) and call.tree.ends_at(stack[call.frames().size..], p)
+  }
 }
 
 // A process is never at two stack endings.
 pub proof fn has_one_stack(tree: CallTree, a: [Text], b: [Text], p: Int) {
   claim if tree.ends_at(a, p) and tree.ends_at(b, p) { a == b }
 
-  if a.size > 0 and b.size > 0 {
-    if tree.calls.first_where(call => call.tree.processes.holds(p)) is some(call) {
-      has_one_stack(call.tree, a[1..], b[1..], p)
-    }
+  if tree.calls.first_where(call => call.tree.processes.holds(p)) is some(call) {
+    depth = call.frames().size
+    if depth <= a.size and depth <= b.size { has_one_stack(call.tree, a[depth..], b[depth..], p) }
   }
 }
 
@@ -67,23 +80,30 @@ pub spec fn CallTree.stack_of(self, p: Int) -> [Text] {
   claim if @processes.holds(p) { @ends_at(result, p) }
 
   call = @calls.first_where(each => each.tree.processes.holds(p)) else return []
-  [call.frame] + call.tree.stack_of(p)
+  call.frames() + call.tree.stack_of(p)
 }
 
 // The branch that `stack` leads to.
 pub spec fn CallTree.branch_at(self, stack: [Text]) -> CallTree? {
   if stack.size == 0 { return self }
-  call = try @calls.first_where(each => each.frame == stack[0])
-  call.tree.branch_at(stack[1..])
+  call = try @calls.first_where(each => each.frame() == stack[0])
+  if begins_with(stack, call.frames()) {
+    call.tree.branch_at(stack[call.frames().size..])
+  } else {
+    none
+  }
 }
 
 // The stacks in a branch are the whole tree's stacks that start with the way to it.
 pub proof fn branch_continues(tree: CallTree, stack: [Text], rest: [Text], p: Int) {
-  claim tree.ends_at(stack + rest, p)
-    == (tree.branch_at(stack) is some(branch) and branch.ends_at(rest, p))
+  claim if tree.branch_at(stack) is some(branch) {
+    tree.ends_at(stack + rest, p) == branch.ends_at(rest, p)
+  }
 
-  if stack.size > 0 and tree.calls.first_where(each => each.frame == stack[0]) is some(call) {
-    branch_continues(call.tree, stack[1..], rest, p)
+  if stack.size > 0 and tree.calls.first_where(each => each.frame() == stack[0]) is some(call) {
+    if begins_with(stack, call.frames()) {
+      branch_continues(call.tree, stack[call.frames().size..], rest, p)
+    }
   }
 }
 
@@ -92,8 +112,10 @@ pub proof fn branch_of_branch(tree: CallTree, stack: [Text], rest: [Text]) {
     identical(tree.branch_at(stack + rest), branch.branch_at(rest))
   }
 
-  if stack.size > 0 and tree.calls.first_where(each => each.frame == stack[0]) is some(call) {
-    branch_of_branch(call.tree, stack[1..], rest)
+  if stack.size > 0 and tree.calls.first_where(each => each.frame() == stack[0]) is some(call) {
+    if begins_with(stack, call.frames()) {
+      branch_of_branch(call.tree, stack[call.frames().size..], rest)
+    }
   }
 }
 
@@ -104,16 +126,33 @@ pub fn empty() -> CallTree {
 }
 
 // The tree of one process's stack.
-pub fn of_stack(process: Size, stack: [Text]) -> CallTree {
+pub fn of_stack(process: Size, stack: Frozen<Stack>) -> CallTree {
   claim every p: Int { result.processes.holds(p) == (p == process) }
   claim every other: [Text], p: Int {
-    result.ends_at(other, p) == (p == process and other == stack)
+    result.ends_at(other, p) == (p == process and other == stack.value)
   }
 
   processes = ranges.single(process)
-  [frame, ..] = stack else return CallTree { processes, ending: processes, calls: [] }
-  call = Call { frame, tree: Frozen.of(of_stack(process, stack[1..])) }
-  CallTree { processes, ending: ranges.empty(), calls: [call] }
+  tip = CallTree { processes, ending: processes, calls: [] }
+  whole = chain.of_stack(stack) else return tip
+  of_call(Call { chain: whole, tree: Frozen.of(tip) })
+}
+
+fn of_call(take call: Call) -> CallTree {
+  CallTree { processes: call.tree.processes, ending: ranges.empty(), calls: [call] }
+}
+
+// The tree below the first `depth` calls of the chain.
+fn Call.below(self, depth: Size) -> Frozen<CallTree> {
+  require depth <= @frames().size
+  claim identical(result.processes, @tree.processes)
+  claim every stack: [Text], p: Int {
+    @leads_to(stack, p)
+      == (begins_with(stack, @frames()[..depth]) and result.ends_at(stack[depth..], p))
+  }
+
+  if depth == @frames().size { return @tree }
+  Frozen.of(of_call(Call { chain: @chain.part(depth, @frames().size), tree: @tree }))
 }
 
 pub fn CallTree.without(self, gone: Ranges) -> CallTree {
@@ -131,7 +170,7 @@ pub fn CallTree.without(self, gone: Ranges) -> CallTree {
   var calls = List<Call>()
   for at, call in @calls {
     invariant every kept in calls {
-      any k in 0..at { @calls[k].frame == kept.frame }
+      any k in 0..at { @calls[k].frame() == kept.frame() }
     }
 
     invariant every p: Int {
@@ -144,7 +183,7 @@ pub fn CallTree.without(self, gone: Ranges) -> CallTree {
 
     tree = call.tree.without(gone_here)
     if not tree.processes.is_empty() {
-      calls.push(Call { frame: call.frame, tree: Frozen.of(tree) })
+      calls.push(Call { chain: call.chain, tree: Frozen.of(tree) })
     }
   }
 
@@ -179,7 +218,7 @@ fn join_calls(a: [Call], b: [Call]) -> List<Call> {
   var calls = List<Call>(), i = 0, j = 0
   while i < a.size or j < b.size {
     invariant every call in calls {
-      (i == a.size or call.frame < a[i].frame) and (j == b.size or call.frame < b[j].frame)
+      (i == a.size or call.frame() < a[i].frame()) and (j == b.size or call.frame() < b[j].frame())
     }
 
     invariant every p: Int {
@@ -190,20 +229,40 @@ fn join_calls(a: [Call], b: [Call]) -> List<Call> {
       leads_to(calls, stack, p) == (leads_to(a[..i], stack, p) or leads_to(b[..j], stack, p))
     }
 
-    if j == b.size or (i < a.size and a[i].frame < b[j].frame) {
+    if j == b.size or (i < a.size and a[i].frame() < b[j].frame()) {
       calls.push(a[i])
       i += 1
-    } else if i == a.size or b[j].frame < a[i].frame {
+    } else if i == a.size or b[j].frame() < a[i].frame() {
       calls.push(b[j])
       j += 1
     } else {
-      calls.push(Call { frame: a[i].frame, tree: Frozen.of(join(a[i].tree, b[j].tree)) })
+      calls.push(join_twins(a[i], b[j]))
       i += 1
       j += 1
     }
   }
 
   calls
+}
+
+// Merges two calls that start alike, and forks where their chains part ways.
+fn join_twins(a: Call, b: Call) -> Call {
+  proved require a.frame() == b.frame()
+  proved require every p: Int {
+    not (a.tree.processes.holds(p) and b.tree.processes.holds(p))
+  }
+
+  claim result.frame() == a.frame()
+  claim every p: Int {
+    result.tree.processes.holds(p) == (a.tree.processes.holds(p) or b.tree.processes.holds(p))
+  }
+
+  claim every stack: [Text], p: Int {
+    result.leads_to(stack, p) == (a.leads_to(stack, p) or b.leads_to(stack, p))
+  }
+
+  depth = a.frames().common_prefix(b.frames()).size
+  Call { chain: a.chain.part(0, depth), tree: Frozen.of(join(a.below(depth), b.below(depth))) }
 }
 
 // Merges two trees. A process that's in both keeps its stack from this one.
@@ -249,7 +308,7 @@ pub fn CallTree.groups(self) -> List<Group> {
 fn Call.groups(self) -> List<Group> {
   claim every group in result {
     group.stack.size > 0
-      and group.stack[0] == @frame
+      and group.stack[0] == @frame()
       and every p: Int { group.processes.holds(p) == @leads_to(group.stack, p) }
   }
 
@@ -257,7 +316,7 @@ fn Call.groups(self) -> List<Group> {
   claim every p: Int { times_grouped(result, p) <= 1 }
 
   var groups = @tree.groups()
-  for edit group in groups { group.stack.insert(0, @frame) }
+  for edit group in groups { group.stack = @frames() + group.stack }
   groups
 }
 
@@ -283,8 +342,6 @@ pub fn CallTree.differing(self, other: CallTree) -> Ranges {
 
   claim every stack: [Text], p: Int {
     if other.ends_at(stack, p) and @processes.holds(p) { result.holds(p) != @ends_at(stack, p) }
-  } by {
-    has_one_stack(other, stack, @stack_of(p), p)
   }
 
   both = @processes.intersection(other.processes)
@@ -297,35 +354,61 @@ pub fn CallTree.agreeing(self, other: CallTree) -> Ranges {
     if @ends_at(stack, p) { result.holds(p) == other.ends_at(stack, p) }
   }
 
+  claim every stack: [Text], p: Int {
+    if other.ends_at(stack, p) { result.holds(p) == @ends_at(stack, p) }
+  }
+
   claim every p: Int {
-    result.holds(p) == (@processes.holds(p) and other.ends_at(@stack_of(p), p))
+    if result.holds(p) { @processes.holds(p) and other.processes.holds(p) }
   }
 
   var same: List<Ranges> = [@ending.intersection(other.ending)]
   for at, call in @calls {
     invariant every p: Int {
-      if ranges.any_holds(same, p) { @ending.holds(p) or reaches(@calls[..at], p) }
+      if ranges.any_holds(same, p) {
+        other.processes.holds(p) and (@ending.holds(p) or reaches(@calls[..at], p))
+      }
     }
 
     invariant every p: Int {
       if @ending.holds(p) { ranges.any_holds(same, p) == other.ending.holds(p) }
     }
 
-    invariant every p: Int {
-      if reaches(@calls[..at], p) { ranges.any_holds(same, p) == other.ends_at(@stack_of(p), p) }
-    }
-
     invariant every stack: [Text], p: Int {
       if leads_to(@calls[..at], stack, p) { ranges.any_holds(same, p) == other.ends_at(stack, p) }
     }
 
-    if other.call_named(call.frame) is some(twin) { same.push(call.tree.agreeing(twin.tree)) }
+    invariant every stack: [Text], p: Int {
+      if other.ends_at(stack, p) and reaches(@calls[..at], p) {
+        ranges.any_holds(same, p) == leads_to(@calls[..at], stack, p)
+      }
+    }
+
+    if other.call_named(call.frame()) is some(twin) { same.push(call.agreeing(twin)) }
   }
 
   ranges.union_of(same)
 }
 
+fn Call.agreeing(self, twin: Call) -> Ranges {
+  proved require @frame() == twin.frame()
+  claim every p: Int {
+    if result.holds(p) { @tree.processes.holds(p) and twin.tree.processes.holds(p) }
+  }
+
+  claim every stack: [Text], p: Int {
+    if twin.leads_to(stack, p) { result.holds(p) == @leads_to(stack, p) }
+  }
+
+  claim every stack: [Text], p: Int {
+    if @leads_to(stack, p) { result.holds(p) == twin.leads_to(stack, p) }
+  }
+
+  depth = @frames().common_prefix(twin.frames()).size
+  @below(depth).agreeing(twin.below(depth))
+}
+
 fn CallTree.call_named(self, frame: Str) -> read Call? {
-  call = try @calls.get(@calls.partition_point(each => each.frame < frame))
-  if call.frame == frame { call } else { none }
+  call = try @calls.get(@calls.partition_point(each => each.frame() < frame))
+  if call.frame() == frame { call } else { none }
 }

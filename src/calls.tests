@@ -10,7 +10,7 @@ test "shared calls are stored once, with the ranges of all that pass through" {
   tree = tree_of([:barrier, :barrier, :solve, :exit, none, :barrier])
   [main] = tree.calls else panic("expected one outermost call")
   expect main.tree.processes.label(9) == "0-3,5"
-  expect main.tree.calls.map(call => "{call.frame} {call.tree.processes.label(9)}")
+  expect main.tree.calls.map(call => "{call.frame()} {call.tree.processes.label(9)}")
     == ["barrier 3", "solve 0-2,5"]
   expect tree.groups().map(group => "{group.stack.join(" ")}: {group.processes.label(9)}")
     == ["main barrier: 3", "main solve: 2", "main solve barrier: 0-1,5"]
@@ -34,8 +34,17 @@ test "a tree's size goes by how many stacks it has, and not by their depth" (pla
   expect branch_count(tree) <= 2 * tree.groups().size
 }
 
+// Each call in the tree, with the processes that make it.
+fn labeled_calls(tree: CallTree) -> List<Text> {
+  tree.calls.flat_map(call => {
+    label = call.tree.processes.label(9)
+    call.frames().map(frame => "{frame} {label}") + labeled_calls(call.tree)
+  })
+}
+
 test "taking processes out leaves no empty branch" {
   tree = tree_of([:barrier, :exit, :helper]).without(set_of([0, 2]))
-  expect tree == tree_of([none, :exit])
+  expect labeled_calls(tree) == ["main 1", "barrier 1"]
+  expect tree.groups() == tree_of([none, :exit]).groups()
   expect members(tree.processes) == [1]
 }

@@ -44,7 +44,8 @@ pub spec fn Collector.knows(self, stack: [Text], p: Int) -> Bool {
 // Whether the message gives `stack` as the one of process `p` in this sample.
 pub spec fn tells(from: Node, message: Message, sample: Int, stack: [Text], p: Int) -> Bool {
   match message {
-    :stack(about, frames) => about == sample and frames == stack and from is :process(n) and n == p
+    :stack(about, frames) =>
+      about == sample and frames.value == stack and from is :process(n) and n == p
     :report(about, report) => about == sample and report.tree.ends_at(stack, p)
     :ask(_) | :working(_) => false
   }
@@ -75,7 +76,7 @@ pub spec fn Collector.allows(self, stack: [Text], p: Int) -> Bool {
 // The same for one message, whichever sample it's about.
 pub spec fn allows(from: Node, message: Message, stack: [Text], p: Int) -> Bool {
   match message {
-    :stack(_, frames) => frames == stack or not (from is :process(n) and n == p)
+    :stack(_, frames) => frames.value == stack or not (from is :process(n) and n == p)
     :report(_, report) => motion.allows(report.tree, report.moved, stack, p)
     :ask(_) | :working(_) => true
   }

@@ -1,4 +1,4 @@
-import ./helpers { Place, members, set_of, stack, stacks_of, tree_of }
+import ./helpers { Place, frozen, members, set_of, stacks_of, tree_of }
 
 const parent = Node.collector(0)
 
@@ -25,9 +25,9 @@ test "a collector passes an ask down, and reports once all its children have ans
     :send(:process(1), :ask(1)),
     :send(parent, :working(1)),
   ]
-  expect collector.on_message(:process(0), :stack(1, stack("main"))).is_empty()
+  expect collector.on_message(:process(0), :stack(1, frozen("main"))).is_empty()
 
-  done = collector.on_message(:process(1), :stack(1, stack("main solve")))
+  done = collector.on_message(:process(1), :stack(1, frozen("main solve")))
   expect done == [:send(parent, :report(1, Report { tree: tree_of([:main, :solve]) }))]
 
   // The report may be lost, so another ask gets it again.
@@ -37,7 +37,7 @@ test "a collector passes an ask down, and reports once all its children have ans
 
 test "a silent process is asked again, and then left out of this sample only" {
   var collector = asked_collector()
-  _ = collector.on_message(:process(0), :stack(1, stack("main")))
+  _ = collector.on_message(:process(0), :stack(1, frozen("main")))
   for _ in 1..patience {
     expect collector.on_timer(1, eight_processes) == [:set_timer(1), :send(:process(1), :ask(1))]
   }
@@ -48,25 +48,25 @@ test "a silent process is asked again, and then left out of this sample only" {
 
 test "repeats, strangers and leftovers from an earlier sample are left out of a sample" {
   var collector = asked_collector()
-  _ = collector.on_message(:process(0), :stack(1, stack("old")))
+  _ = collector.on_message(:process(0), :stack(1, frozen("old")))
   _ = collector.on_message(parent, :ask(2))
   expect collector.on_message(parent, :ask(1)).is_empty()
   expect collector.on_timer(1, eight_processes).is_empty()
-  _ = collector.on_message(:process(1), :stack(1, stack("old")))
-  _ = collector.on_message(:process(7), :stack(2, stack("stranger")))
-  _ = collector.on_message(:process(0), :stack(2, stack("main")))
-  _ = collector.on_message(:process(0), :stack(2, stack("repeat")))
-  expect report_in(collector.on_message(:process(1), :stack(2, stack("main")))).tree
+  _ = collector.on_message(:process(1), :stack(1, frozen("old")))
+  _ = collector.on_message(:process(7), :stack(2, frozen("stranger")))
+  _ = collector.on_message(:process(0), :stack(2, frozen("main")))
+  _ = collector.on_message(:process(0), :stack(2, frozen("repeat")))
+  expect report_in(collector.on_message(:process(1), :stack(2, frozen("main")))).tree
     == tree_of([:main, :main])
 }
 
 test "a collector compares its samples, and reports who moved" {
   var collector = asked_collector()
-  _ = collector.on_message(:process(0), :stack(1, stack("main")))
-  _ = collector.on_message(:process(1), :stack(1, stack("main")))
+  _ = collector.on_message(:process(0), :stack(1, frozen("main")))
+  _ = collector.on_message(:process(1), :stack(1, frozen("main")))
   _ = collector.on_message(parent, :ask(2))
-  _ = collector.on_message(:process(0), :stack(2, stack("main")))
-  report = report_in(collector.on_message(:process(1), :stack(2, stack("main solve"))))
+  _ = collector.on_message(:process(0), :stack(2, frozen("main")))
+  report = report_in(collector.on_message(:process(1), :stack(2, frozen("main solve"))))
   expect members(report.moved) == [1]
   expect stacks_of(report.tree, 1) == ["main solve"]
 }
@@ -102,8 +102,8 @@ test "a silent collector's children are adopted, and theirs if they're silent to
   _ = top.on_message(:collector(4), :report(1, Report {}))
   expect asked_after_giving_up(edit top) == Set.of([Node.process(0), :process(1)])
 
-  _ = top.on_message(:process(0), :stack(1, stack("main")))
-  report = report_in(top.on_message(:process(1), :stack(1, stack("main"))))
+  _ = top.on_message(:process(0), :stack(1, frozen("main")))
+  report = report_in(top.on_message(:process(1), :stack(1, frozen("main"))))
   expect report.tree == tree_of([:main, :main])
   expect members(report.lost) == [1, 3]
 
@@ -115,9 +115,9 @@ test "a silent collector's children are adopted, and theirs if they're silent to
 test "a collector reports to both its parent and its adopter" {
   var collector = asked_collector()
   _ = collector.on_message(:collector(9), :ask(1))
-  _ = collector.on_message(:process(0), :stack(1, stack("main")))
+  _ = collector.on_message(:process(0), :stack(1, frozen("main")))
   report = Message.report(1, Report { tree: tree_of([:main, :main]) })
-  expect collector.on_message(:process(1), :stack(1, stack("main")))
+  expect collector.on_message(:process(1), :stack(1, frozen("main")))
     == [:send(parent, report), :send(:collector(9), report)]
 }
 
@@ -166,11 +166,11 @@ test "a stack that comes after the last report still counts in the findings" {
   for sample in 1..=2 {
     _ = collector.on_message(parent, :ask(sample))
     for process in 0..2 {
-      _ = collector.on_message(:process(process), :stack(sample, stack("main")))
+      _ = collector.on_message(:process(process), :stack(sample, frozen("main")))
     }
   }
 
-  _ = collector.on_message(:process(1), :stack(1, stack("main solve")))
+  _ = collector.on_message(:process(1), :stack(1, frozen("main solve")))
   expect members(collector.findings().still().processes) == [0]
 }
 
@@ -197,13 +197,13 @@ test "who moved and who never did follows from all that arrived, whenever it did
       :stack_from(process, sample, place) => {
         heard_at[process].add(place)
         heard_for[process].add(sample)
-        _ = collector.on_message(:process(process), :stack(sample, stack(place.frames)))
+        _ = collector.on_message(:process(process), :stack(sample, frozen(place.frames)))
       }
       :report_of(process, sample, place, says_it_moved) => {
         heard_at[process].add(place)
         heard_for[process].add(sample)
         if says_it_moved { said_to_move.add(process) }
-        tree = calls.of_stack(process, stack(place.frames))
+        tree = calls.of_stack(process, frozen(place.frames))
         named = if says_it_moved { ranges.single(process) } else { ranges.empty() }
         _ = collector.on_message(:collector(3), :report(sample, Report { tree, moved: named }))
       }
@@ -263,7 +263,7 @@ test "each silent node is asked eight times, whatever strangers and old messages
 test "a report goes once to each of this sample's askers, and not to an earlier sample's" {
   var collector = asked_collector()
   for _ in 0..2 { _ = collector.on_message(:collector(9), :ask(2)) }
-  _ = collector.on_message(:process(0), :stack(2, stack("main")))
-  expect collector.on_message(:process(1), :stack(2, stack("main")))
+  _ = collector.on_message(:process(0), :stack(2, frozen("main")))
+  expect collector.on_message(:process(1), :stack(2, frozen("main")))
     == [:send(:collector(9), :report(2, Report { tree: tree_of([:main, :main]) }))]
 }

@@ -1,11 +1,11 @@
 import random
 import ./calls { Stack }
-import ./helpers { stack }
+import ./helpers { frozen }
 import ./layout { Layout }
 import ./simulation { Plan }
 
 // Diagnoses three samples of 25 processes, where a group of up to five is unusual if all answer.
-fn diagnose_job(stack_at: fn(Size, Size) -> Stack?) -> Diagnosis {
+fn diagnose_job(stack_at: fn(Size, Size) -> Frozen<Stack>?) -> Diagnosis {
   diagnose(
     simulation.run(Plan { layout: Layout.new(25, 4), sample_count: 3 }, random.new(1), stack_at)
   )
@@ -18,11 +18,11 @@ fn picked(diagnosis: Diagnosis) -> List<Int> { diagnosis.picks.map(each => Int(e
 test "small groups are unusual, and are picked before the rest" {
   // One process is silent, so the limit is four.
   diagnosis = diagnose_job((process, sample) => match process {
-    0..=4 => stack("barrier")
-    5..=8 => stack("read")
-    9 => stack("lock")
+    0..=4 => frozen("barrier")
+    5..=8 => frozen("read")
+    9 => frozen("lock")
     10 => none
-    else => stack("step_{sample}")
+    else => frozen("step_{sample}")
   })
 
   expect labels(diagnosis.unusual) == ["9", "5-8"]
@@ -33,7 +33,7 @@ test "small groups are unusual, and are picked before the rest" {
 
 test "a stuck process is singled out even where others pass through" {
   diagnosis =
-    diagnose_job((process, sample) => stack("step_{if process == 9 { 3 } else { sample }}"))
+    diagnose_job((process, sample) => frozen("step_{if process == 9 { 3 } else { sample }}"))
   expect labels(diagnosis.unusual) == ["9"]
 }
 
@@ -41,22 +41,22 @@ test "a process that still answers stands for its group" {
   diagnosis = diagnose_job((process, sample) => if process == 0 and sample == 3 {
     none
   } else {
-    stack("barrier")
+    frozen("barrier")
   })
 
   expect picked(diagnosis) == [1]
 }
 
 test "only a few are picked, however many groups are unusual" {
-  diagnosis = diagnose_job((process, _) => stack("place_{process}"))
+  diagnosis = diagnose_job((process, _) => frozen("place_{process}"))
   expect diagnosis.unusual.size == 25 and diagnosis.picks.size == 5
 }
 
 test "common groups come largest first, and the smallest is picked before the largest" {
   diagnosis = diagnose_job((process, _) => match process {
-    0..=7 => stack("read")
-    8..=18 => stack("barrier")
-    else => stack("write")
+    0..=7 => frozen("read")
+    8..=18 => frozen("barrier")
+    else => frozen("write")
   })
 
   expect labels(diagnosis.common) == ["8-18", "0-7", "19-24"]

@@ -36,6 +36,9 @@ pub fn number(text: Str) -> Int {
 // Reads a stack such as "main solve".
 pub fn stack(frames: Str) -> Stack { frames.words().map(frame => Text(frame)) }
 
+// The same, as a process gives it.
+pub fn frozen(frames: Str) -> Frozen<Stack> { Frozen.of(stack(frames)) }
+
 // With only a few stacks, generated ones often share calls, or end where another goes on.
 pub table Place | frames: Str {
   nowhere       | ""
@@ -52,7 +55,7 @@ pub fn tree_of(places: [Place?]) -> CallTree {
   var tree = calls.empty()
   for process, place in places {
     if place is some(known) {
-      tree = tree.merge(calls.of_stack(process, stack(known.frames)))
+      tree = tree.merge(calls.of_stack(process, frozen(known.frames)))
     }
   }
 

@@ -87,7 +87,7 @@ fn examine(
   process_count: Positive,
   sample_count: Positive,
   edit rng: random.Rng,
-  stack_at: fn(Size, Size) -> Stack?,
+  stack_at: fn(Size, Size) -> Frozen<Stack>?,
 ) -> Run {
   plan = plan_run(options, process_count, sample_count, edit rng)
   silent = faults.silent_processes(plan.layout, options.silent, edit rng)
@@ -109,7 +109,7 @@ fn examine_made_up_job(options: Options) -> Run {
   // The job comes first, so that adding a fault doesn't change who's stuck.
   subject = Job.new(options.job else :ring, count, edit rng)
   examine(options, count, options.samples else 5, edit rng, (process, sample) => {
-    subject.stack_at(process, sample)
+    Frozen.of(subject.stack_at(process, sample))
   })
 }
 

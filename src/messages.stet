@@ -5,9 +5,9 @@ import ./ranges { Ranges }
 
 // Each message starts with the number of the sample that it's about. They count from 1.
 pub type Message =
-  | ask(Size)             // from a parent, again and again until it has the answer
-  | working(Size)         // from a collector that's alive, but is waiting for its own children
-  | stack(Size, Stack)    // a process's answer
+  | ask(Size)  // from a parent, again and again until it has the answer
+  | working(Size)  // from a collector that's alive, but is waiting for its own children
+  | stack(Size, Frozen<Stack>)  // a process's answer
   | report(Size, Report)  // a collector's answer
 
 pub data Report {

@@ -111,13 +111,13 @@ fn outline_of(tree: CallTree, take frames: Stack, shown: Ranges) -> Outline {
   if tree.ending.is_empty() and tree.calls is [only] {
     prove every above: CallTree {
       if identical(above.branch_at(frames), some(tree)) {
-        identical(above.branch_at(frames + [only.frame]), some(only.tree))
+        identical(above.branch_at(frames + only.frames()), some(only.tree))
       }
     } by {
-      calls.branch_of_branch(above, frames, [only.frame])
+      calls.branch_of_branch(above, frames, only.frames())
     }
 
-    return outline_of(only.tree, frames + [only.frame], shown)
+    return outline_of(only.tree, frames + only.frames(), shown)
   }
 
   var parts = List<Outline>(), hidden = List<Int>()
@@ -154,7 +154,7 @@ fn outline_of(tree: CallTree, take frames: Stack, shown: Ranges) -> Outline {
     if call.tree.processes.intersection(shown).is_empty() {
       hidden.append(group_sizes(call.tree))
     } else {
-      parts.push(outline_of(call.tree, [call.frame], shown))
+      parts.push(outline_of(call.tree, call.frames(), shown))
     }
   }
 

@@ -74,7 +74,7 @@ test "the line for hidden groups gives every size, however many there are" (
 
 test "hundreds of groups with deep stacks are each shown whole, or counted" {
   stack_of = List.filled_by(300, p => List.filled_by(40, depth => "f{p % 150 / (40 - depth)}"))
-  reports = List.filled_by(300, p => Report { tree: calls.of_stack(p, stack_of[p]) })
+  reports = List.filled_by(300, p => Report { tree: calls.of_stack(p, Frozen.of(stack_of[p])) })
   tree = messages.combine(reports).tree
 
   groups = each(1, 150)

@@ -11,9 +11,9 @@ pub spec fn Recording.gives(self, sample: Int, stack: [Text], p: Int) -> Bool {
   1 <= sample <= @samples.size and @samples[sample - 1].gives(stack, p)
 }
 
-pub fn Recording.stack_at(self, process: Size, sample: Size) -> Stack? {
+pub fn Recording.stack_at(self, process: Size, sample: Size) -> Frozen<Stack>? {
   claim every stack: [Text] {
-    (result is some(found) and found == stack) == @gives(sample, stack, process)
+    (result is some(found) and found.value == stack) == @gives(sample, stack, process)
   }
 
   (try @samples.get(sample - 1)).stack_of(process)
@@ -74,13 +74,13 @@ pub fn Roster.add(edit self, span: Span, stack: Frozen<Stack>) {
   _ = @by_end.put(span.to, Listing { span, stack })
 }
 
-pub fn Roster.stack_of(self, process: Size) -> Stack? {
+pub fn Roster.stack_of(self, process: Size) -> Frozen<Stack>? {
   claim every stack: [Text] {
-    (result is some(found) and found == stack) == @gives(stack, process)
+    (result is some(found) and found.value == stack) == @gives(stack, process)
   }
 
   next = try @next_listing(process)
-  if next.span.from <= process { next.stack.value } else { none }
+  if next.span.from <= process { next.stack } else { none }
 }
 
 // The listing that has this process, or else the first one after it.

@@ -17,7 +17,7 @@ test "a roster agrees with a plain list of each process's stack" (
       for process in span.from..span.to { expected[process] = frames }
     }
 
-    expect List.filled_by(30, process => roster.stack_of(process)) == expected
+    expect List.filled_by(30, process => roster.stack_of(process)?.value) == expected
   }
 }
 
@@ -25,6 +25,6 @@ test "a recording's samples are numbered from 1" {
   var first = Roster.new()
   first.add(Span { from: 0, to: 2_147_483_647 }, Frozen.of(stack("main")))
   recording = Recording { process_count: 2_147_483_647, samples: [first, Roster.new()] }
-  expect recording.stack_at(2_147_483_646, 1) == stack("main")
+  expect recording.stack_at(2_147_483_646, 1)?.value == stack("main")
   expect recording.stack_at(2_147_483_646, 2) is none
 }

@@ -44,7 +44,7 @@ type World {
 
 // Whether process `p` really had this stack in this sample.
 pub spec fn is_real(
-  stack_at: fn(Size, Size) -> Stack?,
+  stack_at: fn(Size, Size) -> Frozen<Stack>?,
   sample: Int,
   stack: [Text],
   p: Int,
@@ -52,23 +52,31 @@ pub spec fn is_real(
   Size.of(p) is some(process)
     and Size.of(sample) is some(number)
     and stack_at(process, number) is some(real)
-    and real == stack
+    and real.value == stack
 }
 
-pub spec fn is_real_tree(stack_at: fn(Size, Size) -> Stack?, sample: Int, tree: CallTree) -> Bool {
+pub spec fn is_real_tree(
+  stack_at: fn(Size, Size) -> Frozen<Stack>?,
+  sample: Int,
+  tree: CallTree,
+) -> Bool {
   every stack: [Text], p: Int {
     if tree.ends_at(stack, p) { is_real(stack_at, sample, stack, p) }
   }
 }
 
-spec fn is_honest(stack_at: fn(Size, Size) -> Stack?, from: Node, message: Message) -> Bool {
+spec fn is_honest(
+  stack_at: fn(Size, Size) -> Frozen<Stack>?,
+  from: Node,
+  message: Message,
+) -> Bool {
   every sample: Int, stack: [Text], p: Int {
     if collector.tells(from, message, sample, stack, p) { is_real(stack_at, sample, stack, p) }
   }
 }
 
 // Whether every stack that's held or on its way anywhere is a real one.
-spec fn World.is_honest(self, stack_at: fn(Size, Size) -> Stack?) -> Bool {
+spec fn World.is_honest(self, stack_at: fn(Size, Size) -> Frozen<Stack>?) -> Bool {
   (every event: Event {
     if @network.carries(event) and event is :delivery(from, _, message) {
       is_honest(stack_at, from, message)
@@ -85,7 +93,7 @@ spec fn World.is_honest(self, stack_at: fn(Size, Size) -> Stack?) -> Bool {
 }
 
 // `stack_at` gives a process's stack in a sample, or none if it doesn't answer.
-pub fn run(plan: Plan, rng: random.Rng, stack_at: fn(Size, Size) -> Stack?) -> Outcome {
+pub fn run(plan: Plan, rng: random.Rng, stack_at: fn(Size, Size) -> Frozen<Stack>?) -> Outcome {
   // Whatever crashes or is lost, each sample lists a process only under the stack that it had then.
   claim result.samples.size == plan.sample_count
   claim every index, sample in result.samples {
@@ -129,7 +137,11 @@ fn World.new(plan: Plan, rng: random.Rng) -> World {
 }
 
 // Messages that are still on their way when this returns arrive during the next sample.
-fn World.take_sample(edit self, number: Size, stack_at: fn(Size, Size) -> Stack?) -> Report {
+fn World.take_sample(
+  edit self,
+  number: Size,
+  stack_at: fn(Size, Size) -> Frozen<Stack>?,
+) -> Report {
   proved require @is_honest(stack_at)
   claim @is_honest(stack_at) and is_real_tree(stack_at, number, result.tree)
 
@@ -156,7 +168,7 @@ fn World.deliver(
   from: Node,
   to: Node,
   take message: Message,
-  stack_at: fn(Size, Size) -> Stack?,
+  stack_at: fn(Size, Size) -> Frozen<Stack>?,
 ) {
   proved require @is_honest(stack_at) and is_honest(stack_at, from, message)
   claim @is_honest(stack_at)

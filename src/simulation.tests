@@ -1,4 +1,4 @@
-import ./helpers { Place, expand, members, stack, stacks_of }
+import ./helpers { Place, expand, frozen, members, stacks_of }
 import ./network { Percent }
 
 // A generated job: where each process is in each of three samples, or none if it doesn't answer.
@@ -28,7 +28,7 @@ fn run_script(
     })
   }
 
-  run(plan, random.new(seed), (process, sample) => stack((try script[process][sample - 1]).frames))
+  run(plan, random.new(seed), (process, sample) => frozen((try script[process][sample - 1]).frames))
 }
 
 fn is_still(places: [Place]) -> Bool {
@@ -99,7 +99,7 @@ test "whatever is lost or late, each process is at its own stack or missing" (
   }
 }
 
-fn run_in_main(plan: Plan) -> Outcome { run(plan, random.new(1), (_, _) => stack("main")) }
+fn run_in_main(plan: Plan) -> Outcome { run(plan, random.new(1), (_, _) => frozen("main")) }
 
 test "any two collectors can crash at any moment of a sample" {
   for first in 1..=6 {

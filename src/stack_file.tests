@@ -3,7 +3,7 @@ import ./helpers { stack }
 // Each process's stack in each sample.
 fn stacks_in(text: Str) -> List<List<Stack?>> {
   parsed = parse(text)
-  parsed.samples.map(roster => List.filled_by(parsed.process_count, p => roster.stack_of(p)))
+  parsed.samples.map(roster => List.filled_by(parsed.process_count, p => roster.stack_of(p)?.value))
 }
 
 test "comments, blanks and line endings make no difference" {
@@ -23,7 +23,8 @@ test "comments, blanks and line endings make no difference" {
 test "a name is kept exactly" {
   name =
     each("f(int,  char)", "#1", "sample", "0-5,7", "a > b", "\u{a0}é\u{85}\u{2028}", "\u{feff}")
-  expect parse("processes 1\nsample\n0 {name} ; {name}").stack_at(0, 1) == [Text(name), Text(name)]
+  expect parse("processes 1\nsample\n0 {name} ; {name}").stack_at(0, 1)?.value
+    == [Text(name), Text(name)]
 }
 
 test "a recording begins with its number of processes" {
@@ -92,6 +93,6 @@ test "the largest job is checked without going through its processes" {
 
 test "any stack that can be read is the same after it's saved and read again" (names: List<Text>) {
   given = parse_stack(names.join(";")) catch _ { return }
-  saved = write(2, [Sample.new(2, calls.of_stack(1, given))])
+  saved = write(2, [Sample.new(2, calls.of_stack(1, Frozen.of(given)))])
   expect stacks_in(saved) == [[none, given]]
 }

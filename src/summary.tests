@@ -1,8 +1,8 @@
 // These tests compare the printed text with what a plain model says of the job itself.
 import random
 import ./helpers {
-  Crowd, Crowds, Habit, Life, Place, check_picture, expand, lives_of, max_samples, numbers_where,
-  stack,
+  Crowd, Crowds, Habit, Life, Place, check_picture, expand, frozen, lives_of, max_samples,
+  numbers_where, stack,
 }
 import ./layout { Layout }
 import ./network { Conditions }
@@ -18,7 +18,7 @@ fn printed(
 ) -> List<Text> {
   plan = Plan { layout: Layout.new(lives.size, 4), sample_count: lives[0].size }
   outcome = simulation.run(plan, random.new(1), (process, sample) => {
-    stack((try lives[process][sample - 1]).frames)
+    frozen((try lives[process][sample - 1]).frames)
   })
 
   room = Room { groups: max_groups, ranges: lives.size, folds }
@@ -265,7 +265,7 @@ test "the doubtful pick counts toward the five, and a large group is never doubt
 // The job is small and the loss is light, so runs often lose no message, or just one.
 test "the overview gives the lost messages whenever there are any" (loss: Few, seed: Int) {
   plan = Plan { layout: Layout.new(4, 4), sample_count: 5, conditions: Conditions { loss } }
-  outcome = simulation.run(plan, random.new(seed), (_, _) => stack("main"))
+  outcome = simulation.run(plan, random.new(seed), (_, _) => frozen("main"))
   expect overview(plan, outcome, Room { groups: 1, ranges: 1 }).cut('\n').1
     == match outcome.dropped {
       0 => ""
