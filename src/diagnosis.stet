@@ -29,6 +29,7 @@ pub data Diagnosis {
 pub fn unusual_limit(outcome: Outcome) -> Int {
   claim result >= 1
   claim result * result <= max(compared_count(outcome), 1) < (result + 1) * (result + 1)
+  claim every group: Group { is_rare(group, outcome) == (size_of(group) <= result) }
 
   compared = outcome.moved.count() + outcome.still.processes.count()
   max(compared.isqrt(), 1)
@@ -42,6 +43,8 @@ pub spec fn compared_count(outcome: Outcome) -> Int {
 }
 
 pub spec fn is_rare(group: Group, outcome: Outcome) -> Bool {
+  opaque
+
   size_of(group) <= 1 or size_of(group) * size_of(group) <= compared_count(outcome)
 }
 
@@ -113,9 +116,30 @@ pub spec fn are_distinct(picks: [Pick]) -> Bool {
 
 // Whether one of these processes is picked, if there are any and the five picks aren't used up.
 pub spec fn represents(picks: [Pick], processes: Ranges) -> Bool {
+  opaque
+
   picks.size == 5
     or (every p: Int { not processes.holds(p) })
     or any chosen in picks { processes.holds(chosen.process) }
+}
+
+pub spec fn represents_vanished(picks: [Pick], samples: [Sample]) -> Bool {
+  opaque
+
+  picks.size == 5
+    or (every p: Int { not has_vanished(samples, p) })
+    or any chosen in picks { has_vanished(samples, chosen.process) }
+}
+
+pub spec fn leaves_absent_out_of_moving(picks: [Pick], samples: [Sample]) -> Bool {
+  opaque
+
+  every chosen in picks {
+    if chosen.reason is :moving(movers) {
+      movers.holds(chosen.process)
+        and every p: Int { not (movers.holds(p) and misses_last_two(samples, p)) }
+    }
+  }
 }
 
 pub fn diagnose(outcome: Outcome) -> Diagnosis {
@@ -169,20 +193,10 @@ pub fn diagnose(outcome: Outcome) -> Diagnosis {
   }
 
   // Nobody who has stopped answering is said to be still moving, or counted among those who are.
-  claim every chosen in result.picks {
-    if chosen.reason is :moving(movers) {
-      movers.holds(chosen.process) and every p: Int {
-        not (movers.holds(p) and misses_last_two(outcome.samples, p))
-      }
-    }
-  }
+  claim leaves_absent_out_of_moving(result.picks, outcome.samples)
 
   // If any have vanished, one of them is picked, unless the five picks are used up.
-  claim every p: Int {
-    if has_vanished(outcome.samples, p) and result.picks.size < 5 {
-      any chosen in result.picks { has_vanished(outcome.samples, chosen.process) }
-    }
-  }
+  claim represents_vanished(result.picks, outcome.samples)
 
   // The groups that are likeliest to have caused a hang aren't passed over, whichever list has
   // them.
@@ -261,20 +275,8 @@ fn choose_picks(
 ) -> List<Pick> {
   claim result.size <= max_picks and are_distinct(result)
   claim every chosen in result { chosen.is_fair(unusual, doubtful, common, outcome) }
-  claim every chosen in result {
-    if chosen.reason is :moving(movers) {
-      movers.holds(chosen.process) and every p: Int {
-        not (movers.holds(p) and misses_last_two(outcome.samples, p))
-      }
-    }
-  }
-
-  claim every p: Int {
-    if has_vanished(outcome.samples, p) and result.size < max_picks {
-      any chosen in result { has_vanished(outcome.samples, chosen.process) }
-    }
-  }
-
+  claim leaves_absent_out_of_moving(result, outcome.samples)
+  claim represents_vanished(result, outcome.samples)
   claim every group in unusual { represents(result, group.processes) }
   claim if doubtful.first() is some(smallest) { represents(result, smallest.processes) }
   claim if common.last() is some(smallest) { represents(result, smallest.processes) }
