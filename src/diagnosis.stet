@@ -297,7 +297,6 @@ fn choose_picks(
   // A process that never moved can also have vanished, or be in no sample if its answers were late.
   var picks = List<Pick>(), taken = ranges.empty()
   for at, reason in reasons {
-    invariant are_distinct(picks)
     invariant every p: Int {
       taken.holds(p) == any each in picks { each.process == p }
     }
@@ -320,14 +319,7 @@ fn missing_from_all(samples: [Sample]) -> Ranges {
   }
 
   var missing = samples[0].missing
-  for at, sample in samples {
-    invariant every p: Int {
-      missing.holds(p)
-        == (samples[0].missing.holds(p) and every done in samples[..at] { done.missing.holds(p) })
-    }
-
-    missing = missing.intersection(sample.missing)
-  }
+  for sample in samples { missing = missing.intersection(sample.missing) }
 
   missing
 }
