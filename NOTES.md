@@ -1,7 +1,7 @@
 # Notes
 
 ## Open questions
-- What should a tree show where stacks part ways inside a folded call? The ticket's cases have no such fork. One line for them all would hide groups without their sizes, against rule 3, and lose their stuck marks. So every line stays, and one that's wholly inside the folded call is named just `…`. A single line of hidden sizes would be shorter, but has no ranges or marks.
+None.
 
 ## Rules that must always hold
 1. In each sample, every process appears at exactly one stack ending, or in the missing list.
@@ -36,6 +36,7 @@
 - Groups aren't split. One process that's in more than half of the samples makes its whole group unusual, and a group over the limit is common however often it's missing.
 - The doubtful list comes straight after the unusual one, and only when it has a group. Each list has its own allowance of `--groups`.
 - A shortened tree keeps the groups that have stuck processes first, in the order of the unusual list, and then the largest. An unusual group with none of its processes in a sample takes up no room in that tree. Doubtful processes aren't marked or counted as stuck there, or kept first.
+- Rule 15 is about the group's line. Its label is still cut to `--ranges`, so where others pass through the same stack, the stuck process may be among the `+N more`.
 - Unusual and doubtful groups are listed smallest first, with ties going to the one that has the lowest process. Common groups are listed in just the opposite order.
 - At most five processes are picked: one from each unusual group, smallest first, then one from the first doubtful group, one that's missing from every sample, one that has vanished, one from the last common group if there are several, even if it's hidden, one from the first, and one that moves. Each is the lowest-numbered of its kind that answered in the last sample, or else just the lowest. None is picked twice. The one that moves is chosen and counted among those that are in at least one of the last two samples, or in the only one.
 - A process has vanished if it's in some sample that was taken, but missing from both of the last two, whether or not it moved. A late stack doesn't help. Its pick's "one of N" counts all that have vanished, even those that are picked for another reason.
@@ -51,5 +52,6 @@
 - Five samples with a line for each of 100,000 processes take seconds, not minutes, in any order, and even if no two stacks are the same, so long as the stacks are shallow.
 - Five samples of 100,000 processes that share a stack of 1,000 calls take under a minute and 4 GB, also when a few are elsewhere. Very long files, deep stacks that mostly differ and slow networks have the limits in README.md.
 - `--fold` changes only how stacks are written. Who moved, the groups, their order, `--groups` and the picks all go by whole stacks, so two groups can be written alike.
+- A fork inside a folded call keeps every line, with its ranges and stuck marks.
 - In a tree, stacks that end at a folded call are still `(no further call)`. Those that end at a fork inside it are `…`.
 - A prefix isn't trimmed, so one that's just a space is accepted. An empty one is refused even with `--save -`, which prints no report.

@@ -43,6 +43,8 @@ Processes to debug:
 Each line of the tree has a count of processes, the calls that they share, and their numbers. A
 *group* is the processes whose stacks end in the same place. `+928 more` counts the processes that
 a label has no room for, and `(no further call)` is those whose stacks end at the line it hangs from.
+A tree with more than `--groups` groups keeps the stuck ones, in the order of the unusual list, and
+then the largest.
 
 ```
 tmp/main --job deadlock                         # or ring, storage or healthy
@@ -231,8 +233,8 @@ its word matches the job's real stacks is only tested.
 **Proved of shortening and folding:**
 - A shortened tree shows each group or keeps its size. Before folding, each group or fork that it
   shows has its own stack and just its own processes. No process is in two of its groups.
-- However short a tree is, it keeps the group of each process of the first unusual group that's in
-  its sample. A label can still count that process in its `+N more`.
+- Given the unusual groups, even the shortest tree shows the first, if any of its processes is in
+  that sample. That the report hands them over is only tested.
 - Folding one stack keeps just its calls up to and including the outermost folded one, or all of
   them if none is folded, and says whether any were left out.
 

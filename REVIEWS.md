@@ -1,4 +1,6 @@
 # Reviews
+Nothing from the two reviews of 2027-01-07 is still open. The bug is fixed, questions 8, 9, 10 and 12
+led to changes, and the owner settled the rest as the program behaved.
 
 ## 2027-01-07, at 41ff72a
 One bug, of time and memory. No answer broke a rule, and nothing panicked.
