@@ -3,6 +3,18 @@ import random
 import server/scenarios { CommandResult, read_file, run_command, write_file }
 import ./helpers { expand, number, numbers_where, read_picture }
 
+const recordings = embed "../test/recordings/"
+const reports = embed "../test/reports/"
+
+fn recording_named(name: Str) -> Text { text_of(recordings, "{name}.txt") }
+
+fn report_named(name: Str) -> Text { text_of(reports, "{name}.out") }
+
+fn text_of(folder: [(Str, [u8])], name: Str) -> Text {
+  (_, bytes) = folder.first_where(file => file.0 == name) else panic("test/ has no such file")
+  bytes.utf8() else panic("expected UTF-8")
+}
+
 fn with_tool(scene: fn()) { scenarios.run(main, autostart: false, scene) }
 
 // Returns the paragraphs that the command prints.
@@ -14,11 +26,10 @@ fn sections(arguments: Str) -> List<Text> {
 
 test "a hung ring, from start to finish" with scenarios {
   with_tool(() => {
-    expect run_command("-n 64 --fanout 4 --groups 4") == CommandResult { stdout: ring_output }
+    expect run_command("-n 64 --fanout 4 --groups 4")
+      == CommandResult { stdout: report_named("ring") }
   })
 }
-
-const ring_output: Str = embed "../test/ring.out"
 
 // Returns the processes that a sample's section accounts for, with any repeats.
 fn listed_in(section: Str) -> List<Int> {
@@ -235,64 +246,45 @@ fn check_output(arguments: Str, expected: Str) {
   })
 }
 
-const few_heard_output: Str = embed "../test/few_heard.out"
-
 test "a crowd isn't unusual just because few of it were heard from" with scenarios {
-  check_output("--job deadlock --loss 94", few_heard_output)
+  check_output("--job deadlock --loss 94", report_named("few_heard"))
 }
-
-const one_sample_output: Str = embed "../test/one_sample.out"
 
 test "the limit is 1 when nobody was heard from twice" with scenarios {
-  check_output("-n 16 --samples 1", one_sample_output)
+  check_output("-n 16 --samples 1", report_named("one_sample"))
 }
-
-const lossy_ring_output: Str = embed "../test/lossy_ring.out"
 
 test "busy processes that were seldom heard from are only possibly stuck" with scenarios {
-  check_output("--samples 6 --loss 60", lossy_ring_output)
+  check_output("--samples 6 --loss 60", report_named("lossy_ring"))
 }
-
-const half_missing_output: Str = embed "../test/half_missing.out"
 
 test "missing two of four samples is doubtful, and missing one isn't" with scenarios {
-  check_output("-n 4 --samples 4 --loss 65 --seed 5 --every-sample", half_missing_output)
+  check_output("-n 4 --samples 4 --loss 65 --seed 5 --every-sample", report_named("half_missing"))
 }
-
-const whole_group_output: Str = embed "../test/whole_group.out"
 
 test "one process that's in most samples keeps its whole group unusual" with scenarios {
-  check_output("--job deadlock -n 9 --loss 65 --seed 3", whole_group_output)
+  check_output("--job deadlock -n 9 --loss 65 --seed 3", report_named("whole_group"))
 }
-
-const doubtful_shortened_output: Str = embed "../test/doubtful_shortened.out"
 
 test "doubtful groups have their own allowance, and a tree doesn't keep them first" with scenarios {
   arguments = "-n 64 --fanout 64 --samples 6 --loss 70 --seed 3 --groups 2"
-  check_output(arguments, doubtful_shortened_output)
+  check_output(arguments, report_named("doubtful_shortened"))
 }
-
-const late_stacks_output: Str = embed "../test/late_stacks.out"
 
 test "late stacks don't lift the doubt" with scenarios {
-  check_output("-n 2 --delay 1s", late_stacks_output)
+  check_output("-n 2 --delay 1s", report_named("late_stacks"))
 }
-
-const one_lost_output: Str = embed "../test/one_lost.out"
 
 test "even one lost message is reported" with scenarios {
-  check_output("-n 4 --loss 3 --seed 2", one_lost_output)
+  check_output("-n 4 --loss 3 --seed 2", report_named("one_lost"))
 }
-
-const ocean_recording: Str = embed "../test/ocean.txt"
-const ocean_output: Str = embed "../test/ocean.out"
 
 test "a recorded hang, from a file or standard input" with scenarios {
   with_tool(() => {
-    expected = CommandResult { stdout: ocean_output }
-    write_file("hang.txt", ocean_recording)
+    expected = CommandResult { stdout: report_named("ocean") }
+    write_file("hang.txt", recording_named("ocean"))
     expect run_command("--stacks hang.txt --delay 0ms") == expected
-    expect run_command("--stacks - --delay 0ms", ocean_recording) == expected
+    expect run_command("--stacks - --delay 0ms", recording_named("ocean")) == expected
   })
 }
 
@@ -331,13 +323,11 @@ test "faults go by the recording's size" with scenarios {
   })
 }
 
-const late_hang_recording: Str = embed "../test/late_hang.txt"
-const late_hang_output: Str = embed "../test/late_hang.out"
-
 test "skipped samples count for nothing, and the rest keep their numbers" with scenarios {
   arguments = "--stacks - --from 3 --every-sample --fanout 3 --delay 0ms"
   with_tool(() => {
-    expect run_command(arguments, late_hang_recording) == CommandResult { stdout: late_hang_output }
+    expect run_command(arguments, recording_named("late_hang"))
+      == CommandResult { stdout: report_named("late_hang") }
   })
 }
 
@@ -352,10 +342,10 @@ test "--from has to name one of a recording's samples" with scenarios {
   with_tool(() => {
     check_refused(
       each("--from 1", "--stacks - --from 0", "--stacks - --from 6"),
-      late_hang_recording,
+      recording_named("late_hang"),
       "--from",
     )
-    last = run_command("--stacks - --from 5", late_hang_recording).stdout
+    last = run_command("--stacks - --from 5", recording_named("late_hang")).stdout
     expect last.starts_with("Took 1 sample of") and last.contains("\nSample 5: 8 reported")
   })
 }
@@ -373,15 +363,13 @@ test "a saved recording has a whole line for each group, lowest process first" w
   })
 }
 
-const read_back_output: Str = embed "../test/read_back.out"
-
 test "a made-up run can be saved, and looked at again" with scenarios {
   with_tool(() => {
     write_file("run.txt", "an older file\n")
     expect run_command("--job deadlock -n 9 --loss 65 --seed 3 --save run.txt")
-      == CommandResult { stdout: whole_group_output }
+      == CommandResult { stdout: report_named("whole_group") }
     expect run_command("--stacks run.txt --every-sample --delay 0ms")
-      == CommandResult { stdout: read_back_output }
+      == CommandResult { stdout: report_named("read_back") }
   })
 }
 
@@ -520,56 +508,47 @@ fn check_report(options: Str, recording: Str, expected: Str) {
   })
 }
 
-const fold_libraries_recording: Str = embed "../test/fold_libraries.txt"
-const fold_libraries_output: Str = embed "../test/fold_libraries.out"
-
 test "the tree, the lists and the picks stop at a folded call" with scenarios {
-  check_report("--fold pthread_ --fold MPI_", fold_libraries_recording, fold_libraries_output)
+  check_report(
+    "--fold pthread_ --fold MPI_",
+    recording_named("fold_libraries"),
+    report_named("fold_libraries"),
+  )
 }
-
-const fold_outermost_recording: Str = embed "../test/fold_outermost.txt"
-const fold_outermost_output: Str = embed "../test/fold_outermost.out"
 
 test "the outermost folded call counts, and a stack that ends there is whole" with scenarios {
   check_report(
     "--fold MPI_Barrier --fold MPI_ --fold MPI_",
-    fold_outermost_recording,
-    fold_outermost_output,
+    recording_named("fold_outermost"),
+    report_named("fold_outermost"),
   )
 }
-
-const fold_every_sample_recording: Str = embed "../test/fold_every_sample.txt"
-const fold_every_sample_output: Str = embed "../test/fold_every_sample.out"
 
 test "every sample's tree is folded, and so are doubtful groups" with scenarios {
   check_report(
     "--from 2 --every-sample --fold MPI_",
-    fold_every_sample_recording,
-    fold_every_sample_output,
+    recording_named("fold_every_sample"),
+    report_named("fold_every_sample"),
   )
 }
 
-const fold_first_call_recording: Str = embed "../test/fold_first_call.txt"
-const fold_first_call_output: Str = embed "../test/fold_first_call.out"
-
 test "a pick has just one call if its stack's first is folded" with scenarios {
-  check_report("--fold start_thread", fold_first_call_recording, fold_first_call_output)
+  check_report(
+    "--fold start_thread",
+    recording_named("fold_first_call"),
+    report_named("fold_first_call"),
+  )
 }
-
-const fold_made_up_output: Str = embed "../test/fold_made_up.out"
 
 test "a made-up job is folded too" with scenarios {
-  check_output("-n 16 --delay 0ms --fold MPI_Wait --fold pack", fold_made_up_output)
+  check_output("-n 16 --delay 0ms --fold MPI_Wait --fold pack", report_named("fold_made_up"))
 }
-
-const fold_exact_recording: Str = embed "../test/fold_exact.txt"
-const fold_exact_output: Str = embed "../test/fold_exact.out"
 
 test "no character of a prefix is a wildcard or a separator" with scenarios {
   check_report(
     "--fold 'MPI_*' --fold M.I --fold 'Map<int, C'",
-    fold_exact_recording,
-    fold_exact_output,
+    recording_named("fold_exact"),
+    report_named("fold_exact"),
   )
 }
 
@@ -597,46 +576,36 @@ test "an empty prefix is refused, and nothing is saved" with scenarios {
   })
 }
 
-const hung_machine_recording: Str = embed "../test/hung_machine.txt"
-const hung_machine_output: Str = embed "../test/hung_machine.out"
-
 test "a hung machine is picked, though it's too common to be unusual" with scenarios {
-  check_report("", hung_machine_recording, hung_machine_output)
+  check_report("", recording_named("hung_machine"), report_named("hung_machine"))
 }
-
-const hidden_machine_recording: Str = embed "../test/hidden_machine.txt"
-const hidden_machine_output: Str = embed "../test/hidden_machine.out"
 
 test "the last common group is picked even if its list hides it" with scenarios {
-  check_report("--groups 1 --fold MPI_", hidden_machine_recording, hidden_machine_output)
+  check_report(
+    "--groups 1 --fold MPI_",
+    recording_named("hidden_machine"),
+    report_named("hidden_machine"),
+  )
 }
-
-const vanished_recording: Str = embed "../test/vanished.txt"
-const vanished_output: Str = embed "../test/vanished.out"
 
 test "a process that moves and then vanishes is missing, and not still moving" with scenarios {
-  check_report("", vanished_recording, vanished_output)
+  check_report("", recording_named("vanished"), report_named("vanished"))
 }
-
-const vanished_from_recording: Str = embed "../test/vanished_from.txt"
-const vanished_from_output: Str = embed "../test/vanished_from.out"
 
 test "a process vanishes, moved or not, if it's in a sample that's taken" with scenarios {
-  check_report("--from 2", vanished_from_recording, vanished_from_output)
+  check_report("--from 2", recording_named("vanished_from"), report_named("vanished_from"))
 }
-
-const pick_order_recording: Str = embed "../test/pick_order.txt"
-const pick_order_output: Str = embed "../test/pick_order.out"
 
 test "the vanished come between the always missing and the last common group" with scenarios {
-  check_report("", pick_order_recording, pick_order_output)
+  check_report("", recording_named("pick_order"), report_named("pick_order"))
 }
 
-const first_suspect_recording: Str = embed "../test/first_suspect.txt"
-const first_suspect_output: Str = embed "../test/first_suspect.out"
-
 test "each shortened tree keeps the first suspects that its sample has" with scenarios {
-  check_report("--groups 2 --every-sample", first_suspect_recording, first_suspect_output)
+  check_report(
+    "--groups 2 --every-sample",
+    recording_named("first_suspect"),
+    report_named("first_suspect"),
+  )
 }
 
 test "a lone stuck process is drawn among ten stuck pairs" with scenarios {
@@ -694,10 +663,8 @@ test "each file that's named is used, or else the run is refused" (mentions: Men
   })
 }
 
-const deep_fork_output: Str = embed "../test/deep_fork.out"
-
 test "a process is singled out by the last of its 1,000 calls" with scenarios {
   deep = "main" + ";rec".repeat(998)
   sample = "sample\n0-1336,1338-4095 {deep};poll\n1337 {deep};lock\n"
-  check_report("--fold rec", "processes 4096\n{sample.repeat(3)}", deep_fork_output)
+  check_report("--fold rec", "processes 4096\n{sample.repeat(3)}", report_named("deep_fork"))
 }
