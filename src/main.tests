@@ -15,6 +15,7 @@ fn text_of(folder: [(Str, [u8])], name: Str) -> Text {
   bytes.utf8() else panic("expected UTF-8")
 }
 
+// Each test opens a machine with this, and calls the helpers below inside it.
 fn with_tool(scene: fn()) { scenarios.run(main, autostart: false, scene) }
 
 // Returns the paragraphs that the command prints.
@@ -24,11 +25,31 @@ fn sections(arguments: Str) -> List<Text> {
   result.stdout.split_text("\n\n").map(section => Text(section.trim_end()))
 }
 
+fn check_output(arguments: Str, expected: Str, input: [u8] = []) {
+  expect run_command(arguments, input) == CommandResult { stdout: expected }
+}
+
+// Gives the command the recording both as a file and as standard input.
+fn check_report(options: Str, recording: Str, expected: Str) {
+  write_file("hang.txt", recording)
+  for source in ["hang.txt", "-"] {
+    check_output("--stacks {source} --delay 0ms {options}", expected, recording)
+  }
+}
+
+// The same, for the recording and the report in test/ that have this name.
+fn check_example(name: Str, options: Str = "") {
+  check_report(options, recording_named(name), report_named(name))
+}
+
+fn check_refused(arguments: Str, input: [u8], complaint: Str) {
+  result = run_command(arguments, input)
+  expect result.exit_code == 2 and result.stdout == ""
+  expect result.stderr.starts_with("stuck: ") and result.stderr.contains(complaint)
+}
+
 test "a hung ring, from start to finish" with scenarios {
-  with_tool(() => {
-    expect run_command("-n 64 --fanout 4 --groups 4")
-      == CommandResult { stdout: report_named("ring") }
-  })
+  with_tool(() => check_output("-n 64 --fanout 4 --groups 4", report_named("ring")))
 }
 
 // Returns the processes that a sample's section accounts for, with any repeats.
@@ -90,10 +111,7 @@ test "options that make no sense are refused" with scenarios {
     "--crash 1 --crashes 272",
     "--silent 4097",
   )
-  with_tool(() => {
-    result = run_command(arguments)
-    expect result.exit_code == 2 and result.stdout == "" and result.stderr.starts_with("stuck: ")
-  })
+  with_tool(() => check_refused(arguments, "", ""))
 }
 
 test "crashes and lost messages don't change the findings" with scenarios {
@@ -240,58 +258,47 @@ test "the overview counts lost messages, and names the collectors that crashed" 
   })
 }
 
-fn check_output(arguments: Str, expected: Str) {
-  with_tool(() => {
-    expect run_command(arguments) == CommandResult { stdout: expected }
-  })
-}
-
 test "a crowd isn't unusual just because few of it were heard from" with scenarios {
-  check_output("--job deadlock --loss 94", report_named("few_heard"))
+  with_tool(() => check_output("--job deadlock --loss 94", report_named("few_heard")))
 }
 
 test "the limit is 1 when nobody was heard from twice" with scenarios {
-  check_output("-n 16 --samples 1", report_named("one_sample"))
+  with_tool(() => check_output("-n 16 --samples 1", report_named("one_sample")))
 }
 
 test "busy processes that were seldom heard from are only possibly stuck" with scenarios {
-  check_output("--samples 6 --loss 60", report_named("lossy_ring"))
+  with_tool(() => check_output("--samples 6 --loss 60", report_named("lossy_ring")))
 }
 
 test "missing two of four samples is doubtful, and missing one isn't" with scenarios {
-  check_output("-n 4 --samples 4 --loss 65 --seed 5 --every-sample", report_named("half_missing"))
+  arguments = "-n 4 --samples 4 --loss 65 --seed 5 --every-sample"
+  with_tool(() => check_output(arguments, report_named("half_missing")))
 }
 
 test "one process that's in most samples keeps its whole group unusual" with scenarios {
-  check_output("--job deadlock -n 9 --loss 65 --seed 3", report_named("whole_group"))
+  arguments = "--job deadlock -n 9 --loss 65 --seed 3"
+  with_tool(() => check_output(arguments, report_named("whole_group")))
 }
 
 test "doubtful groups have their own allowance, and a tree doesn't keep them first" with scenarios {
   arguments = "-n 64 --fanout 64 --samples 6 --loss 70 --seed 3 --groups 2"
-  check_output(arguments, report_named("doubtful_shortened"))
+  with_tool(() => check_output(arguments, report_named("doubtful_shortened")))
 }
 
 test "late stacks don't lift the doubt" with scenarios {
-  check_output("-n 2 --delay 1s", report_named("late_stacks"))
+  with_tool(() => check_output("-n 2 --delay 1s", report_named("late_stacks")))
 }
 
 test "even one lost message is reported" with scenarios {
-  check_output("-n 4 --loss 3 --seed 2", report_named("one_lost"))
+  with_tool(() => check_output("-n 4 --loss 3 --seed 2", report_named("one_lost")))
 }
 
 test "a recorded hang, from a file or standard input" with scenarios {
   with_tool(() => {
-    expected = CommandResult { stdout: report_named("ocean") }
     write_file("hang.txt", recording_named("ocean"))
-    expect run_command("--stacks hang.txt --delay 0ms") == expected
-    expect run_command("--stacks - --delay 0ms", recording_named("ocean")) == expected
+    check_output("--stacks hang.txt --delay 0ms", report_named("ocean"))
+    check_output("--stacks - --delay 0ms", report_named("ocean"), recording_named("ocean"))
   })
-}
-
-fn check_refused(arguments: Str, input: [u8], complaint: Str) {
-  result = run_command(arguments, input)
-  expect result.exit_code == 2 and result.stdout == ""
-  expect result.stderr.starts_with("stuck: ") and result.stderr.contains(complaint)
 }
 
 const mixed_dumps = "# two dumps got mixed\nprocesses 8\n\nsample\n0-5 main;solve\n"
@@ -324,11 +331,7 @@ test "faults go by the recording's size" with scenarios {
 }
 
 test "skipped samples count for nothing, and the rest keep their numbers" with scenarios {
-  arguments = "--stacks - --from 3 --every-sample --fanout 3 --delay 0ms"
-  with_tool(() => {
-    expect run_command(arguments, recording_named("late_hang"))
-      == CommandResult { stdout: report_named("late_hang") }
-  })
+  with_tool(() => check_example("late_hang", "--from 3 --every-sample --fanout 3"))
 }
 
 test "skipped samples are still checked" with scenarios {
@@ -359,25 +362,23 @@ test "a saved recording has a whole line for each group, lowest process first" w
   arguments = "--stacks messy.txt --from 2 --fanout 2 --crashes 4 --groups 1 --ranges 1 --save -"
   with_tool(() => {
     write_file("messy.txt", messy_recording)
-    expect run_command(arguments) == CommandResult { stdout: tidy_recording }
+    check_output(arguments, tidy_recording)
   })
 }
 
 test "a made-up run can be saved, and looked at again" with scenarios {
+  arguments = "--job deadlock -n 9 --loss 65 --seed 3 --save run.txt"
   with_tool(() => {
     write_file("run.txt", "an older file\n")
-    expect run_command("--job deadlock -n 9 --loss 65 --seed 3 --save run.txt")
-      == CommandResult { stdout: report_named("whole_group") }
-    expect run_command("--stacks run.txt --every-sample --delay 0ms")
-      == CommandResult { stdout: report_named("read_back") }
+    check_output(arguments, report_named("whole_group"))
+    check_output("--stacks run.txt --every-sample --delay 0ms", report_named("read_back"))
   })
 }
 
 test "missing processes aren't saved" with scenarios {
-  with_tool(() => {
-    expect run_command("--stacks - --silent 5000 --save -", "processes 5000\nsample\n0-4999 main\n")
-      == CommandResult { stdout: "processes 5000\nsample\n" }
-  })
+  given = "processes 5000\nsample\n0-4999 main\n"
+  saved = "processes 5000\nsample\n"
+  with_tool(() => check_output("--stacks - --silent 5000 --save -", saved, given))
 }
 
 test "the file that's being read is replaced whole, or not at all" with scenarios {
@@ -498,58 +499,29 @@ test "whatever goes wrong, what's saved is true to the recording, and reads back
   })
 }
 
-fn check_report(options: Str, recording: Str, expected: Str) {
-  with_tool(() => {
-    write_file("hang.txt", recording)
-    for source in ["hang.txt", "-"] {
-      expect run_command("--stacks {source} --delay 0ms {options}", recording)
-        == CommandResult { stdout: expected }
-    }
-  })
-}
-
 test "the tree, the lists and the picks stop at a folded call" with scenarios {
-  check_report(
-    "--fold pthread_ --fold MPI_",
-    recording_named("fold_libraries"),
-    report_named("fold_libraries"),
-  )
+  with_tool(() => check_example("fold_libraries", "--fold pthread_ --fold MPI_"))
 }
 
 test "the outermost folded call counts, and a stack that ends there is whole" with scenarios {
-  check_report(
-    "--fold MPI_Barrier --fold MPI_ --fold MPI_",
-    recording_named("fold_outermost"),
-    report_named("fold_outermost"),
-  )
+  with_tool(() => check_example("fold_outermost", "--fold MPI_Barrier --fold MPI_ --fold MPI_"))
 }
 
 test "every sample's tree is folded, and so are doubtful groups" with scenarios {
-  check_report(
-    "--from 2 --every-sample --fold MPI_",
-    recording_named("fold_every_sample"),
-    report_named("fold_every_sample"),
-  )
+  with_tool(() => check_example("fold_every_sample", "--from 2 --every-sample --fold MPI_"))
 }
 
 test "a pick has just one call if its stack's first is folded" with scenarios {
-  check_report(
-    "--fold start_thread",
-    recording_named("fold_first_call"),
-    report_named("fold_first_call"),
-  )
+  with_tool(() => check_example("fold_first_call", "--fold start_thread"))
 }
 
 test "a made-up job is folded too" with scenarios {
-  check_output("-n 16 --delay 0ms --fold MPI_Wait --fold pack", report_named("fold_made_up"))
+  arguments = "-n 16 --delay 0ms --fold MPI_Wait --fold pack"
+  with_tool(() => check_output(arguments, report_named("fold_made_up")))
 }
 
 test "no character of a prefix is a wildcard or a separator" with scenarios {
-  check_report(
-    "--fold 'MPI_*' --fold M.I --fold 'Map<int, C'",
-    recording_named("fold_exact"),
-    report_named("fold_exact"),
-  )
+  with_tool(() => check_example("fold_exact", "--fold 'MPI_*' --fold M.I --fold 'Map<int, C'"))
 }
 
 test "folding leaves whole stacks and every range in what's saved" with scenarios {
@@ -559,7 +531,7 @@ test "folding leaves whole stacks and every range in what's saved" with scenario
   given = "processes 120\nsample\n{receiving}{sending}"
   saved = "processes 120\nsample\n{sending}{receiving}"
   with_tool(() => {
-    expect run_command("--stacks - --fold MPI_ --save -", given) == CommandResult { stdout: saved }
+    check_output("--stacks - --fold MPI_ --save -", saved, given)
     report = run_command("--stacks - --fold MPI_ --save run.txt", given).stdout
     expect report.contains("MPI_Send > …") and not report.contains("progress")
     expect read_file("run.txt") == saved
@@ -577,35 +549,27 @@ test "an empty prefix is refused, and nothing is saved" with scenarios {
 }
 
 test "a hung machine is picked, though it's too common to be unusual" with scenarios {
-  check_report("", recording_named("hung_machine"), report_named("hung_machine"))
+  with_tool(() => check_example("hung_machine"))
 }
 
 test "the last common group is picked even if its list hides it" with scenarios {
-  check_report(
-    "--groups 1 --fold MPI_",
-    recording_named("hidden_machine"),
-    report_named("hidden_machine"),
-  )
+  with_tool(() => check_example("hidden_machine", "--groups 1 --fold MPI_"))
 }
 
 test "a process that moves and then vanishes is missing, and not still moving" with scenarios {
-  check_report("", recording_named("vanished"), report_named("vanished"))
+  with_tool(() => check_example("vanished"))
 }
 
 test "a process vanishes, moved or not, if it's in a sample that's taken" with scenarios {
-  check_report("--from 2", recording_named("vanished_from"), report_named("vanished_from"))
+  with_tool(() => check_example("vanished_from", "--from 2"))
 }
 
 test "the vanished come between the always missing and the last common group" with scenarios {
-  check_report("", recording_named("pick_order"), report_named("pick_order"))
+  with_tool(() => check_example("pick_order"))
 }
 
 test "each shortened tree keeps the first suspects that its sample has" with scenarios {
-  check_report(
-    "--groups 2 --every-sample",
-    recording_named("first_suspect"),
-    report_named("first_suspect"),
-  )
+  with_tool(() => check_example("first_suspect", "--groups 2 --every-sample"))
 }
 
 test "a lone stuck process is drawn among ten stuck pairs" with scenarios {
@@ -666,5 +630,6 @@ test "each file that's named is used, or else the run is refused" (mentions: Men
 test "a process is singled out by the last of its 1,000 calls" with scenarios {
   deep = "main" + ";rec".repeat(998)
   sample = "sample\n0-1336,1338-4095 {deep};poll\n1337 {deep};lock\n"
-  check_report("--fold rec", "processes 4096\n{sample.repeat(3)}", report_named("deep_fork"))
+  given = "processes 4096\n{sample.repeat(3)}"
+  with_tool(() => check_report("--fold rec", given, report_named("deep_fork")))
 }
