@@ -1,36 +1,43 @@
-// These tests run the real main on a simulated machine.
+// These helpers run the real main on a simulated machine, for the tests in end_to_end/.
 import random
-import server/scenarios { CommandResult, read_file, run_command, write_file }
-import ./helpers { expand, number, numbers_where, read_picture }
+import server/scenarios { CommandResult, run_command, write_file }
+import ./helpers { expand, number, read_picture }
 
 const recordings = embed "../test/recordings/"
 const reports = embed "../test/reports/"
 
-fn recording_named(name: Str) -> Text { text_of(recordings, "{name}.txt") }
+pub fn recording_named(name: Str) -> Text { text_of(recordings, "{name}.txt") }
 
-fn report_named(name: Str) -> Text { text_of(reports, "{name}.out") }
+pub fn report_named(name: Str) -> Text { text_of(reports, "{name}.out") }
 
 fn text_of(folder: [(Str, [u8])], name: Str) -> Text {
   (_, bytes) = folder.first_where(file => file.0 == name) else panic("test/ has no such file")
   bytes.utf8() else panic("expected UTF-8")
 }
 
+pub const messy_recording =
+  "processes 9\nsample\n0-8 main;setup\nsample\n8,2 main ; b\n7,5,3 main;a\n"
+    + "4 main;a\n0 main;b\nsample\nsample\n5-8,0-4 main\n"
+
+pub const tidy_recording =
+  "processes 9\nsample\n0,2,8 main;b\n3-5,7 main;a\nsample\nsample\n0-8 main\n"
+
 // Each test opens a machine with this, and calls the helpers below inside it.
-fn with_tool(scene: fn()) { scenarios.run(main, autostart: false, scene) }
+pub fn with_tool(scene: fn()) { scenarios.run(main, autostart: false, scene) }
 
 // Returns the paragraphs that the command prints.
-fn sections(arguments: Str) -> List<Text> {
+pub fn sections(arguments: Str) -> List<Text> {
   result = run_command(arguments)
   expect result.exit_code == 0 and result.stderr == ""
   result.stdout.split_text("\n\n").map(section => Text(section.trim_end()))
 }
 
-fn check_output(arguments: Str, expected: Str, input: [u8] = []) {
+pub fn check_output(arguments: Str, expected: Str, input: [u8] = []) {
   expect run_command(arguments, input) == CommandResult { stdout: expected }
 }
 
 // Gives the command the recording both as a file and as standard input.
-fn check_report(options: Str, recording: Str, expected: Str) {
+pub fn check_report(options: Str, recording: Str, expected: Str) {
   write_file("hang.txt", recording)
   for source in ["hang.txt", "-"] {
     check_output("--stacks {source} --delay 0ms {options}", expected, recording)
@@ -38,11 +45,11 @@ fn check_report(options: Str, recording: Str, expected: Str) {
 }
 
 // The same, for the recording and the report in test/ that have this name.
-fn check_example(name: Str, options: Str = "") {
+pub fn check_example(name: Str, options: Str = "") {
   check_report(options, recording_named(name), report_named(name))
 }
 
-fn check_refused(arguments: Str, input: [u8], complaint: Str) {
+pub fn check_refused(arguments: Str, input: [u8], complaint: Str) {
   result = run_command(arguments, input)
   expect result.exit_code == 2 and result.stdout == ""
   expect result.stderr.starts_with("stuck: ") and result.stderr.contains(complaint)
@@ -93,25 +100,6 @@ test "nobody is called stuck in a healthy job, or after one sample" with scenari
       "Unusual groups that never moved (of up to 1 process): none",
     ]
   })
-}
-
-test "options that make no sense are refused" with scenarios {
-  arguments = each(
-    "-n 0",
-    "--fanout 1",
-    "--samples 0",
-    "--groups 0",
-    "--ranges 0",
-    "--job lunch",
-    "--loss 101",
-    "--delay=-1s",
-    "--crash 0",
-    "--crash 273",
-    "--crashes 273",
-    "--crash 1 --crashes 272",
-    "--silent 4097",
-  )
-  with_tool(() => check_refused(arguments, "", ""))
 }
 
 test "crashes and lost messages don't change the findings" with scenarios {
@@ -301,251 +289,8 @@ test "a recorded hang, from a file or standard input" with scenarios {
   })
 }
 
-const mixed_dumps = "# two dumps got mixed\nprocesses 8\n\nsample\n0-5 main;solve\n"
-  + "7,5-6 main;solve\n8 main\nsample\n0-7 main\n"
-
-test "a bad recording is refused, with what's wrong" with scenarios {
-  with_tool(() => {
-    write_file("bad.txt", mixed_dumps)
-    check_refused("--stacks bad.txt", "", "line 6: process 5 is listed twice in one sample")
-    check_refused("--stacks absent.txt", "", "absent.txt")
-    check_refused("--stacks -", "processes 8\n", "no sample")
-    check_refused("--stacks -", concat(["processes 8\nsample\n# ", [0xff]]), "UTF-8")
-  })
-}
-
-test "a made-up job's options are refused with a recording, even at their defaults" with scenarios {
-  option = each("-n 4096", "--processes 4096", "--job ring", "--samples 5")
-  with_tool(() => {
-    check_refused("--stacks - {option}", "processes 4096\nsample\n0-4095 main\n", "--stacks")
-  })
-}
-
-test "faults go by the recording's size" with scenarios {
-  (option, most) = each(("--silent", 8), ("--crash", 6), ("--crashes", 6))
-  input = "processes 8\nsample\n0-7 main\n"
-  with_tool(() => {
-    expect run_command("--stacks - --fanout 2 {option} {most}", input).exit_code == 0
-    check_refused("--stacks - --fanout 2 {option} {most + 1}", input, "has {most}")
-  })
-}
-
 test "skipped samples count for nothing, and the rest keep their numbers" with scenarios {
   with_tool(() => check_example("late_hang", "--from 3 --every-sample --fanout 3"))
-}
-
-test "skipped samples are still checked" with scenarios {
-  with_tool(() => {
-    write_file("bad.txt", mixed_dumps)
-    check_refused("--stacks bad.txt --from 2", "", "line 6")
-  })
-}
-
-test "--from has to name one of a recording's samples" with scenarios {
-  with_tool(() => {
-    check_refused(
-      each("--from 1", "--stacks - --from 0", "--stacks - --from 6"),
-      recording_named("late_hang"),
-      "--from",
-    )
-    last = run_command("--stacks - --from 5", recording_named("late_hang")).stdout
-    expect last.starts_with("Took 1 sample of") and last.contains("\nSample 5: 8 reported")
-  })
-}
-
-const messy_recording = "processes 9\nsample\n0-8 main;setup\nsample\n8,2 main ; b\n7,5,3 main;a\n"
-  + "4 main;a\n0 main;b\nsample\nsample\n5-8,0-4 main\n"
-
-const tidy_recording = "processes 9\nsample\n0,2,8 main;b\n3-5,7 main;a\nsample\nsample\n0-8 main\n"
-
-test "a saved recording has a whole line for each group, lowest process first" with scenarios {
-  arguments = "--stacks messy.txt --from 2 --fanout 2 --crashes 4 --groups 1 --ranges 1 --save -"
-  with_tool(() => {
-    write_file("messy.txt", messy_recording)
-    check_output(arguments, tidy_recording)
-  })
-}
-
-test "a made-up run can be saved, and looked at again" with scenarios {
-  arguments = "--job deadlock -n 9 --loss 65 --seed 3 --save run.txt"
-  with_tool(() => {
-    write_file("run.txt", "an older file\n")
-    check_output(arguments, report_named("whole_group"))
-    check_output("--stacks run.txt --every-sample --delay 0ms", report_named("read_back"))
-  })
-}
-
-test "missing processes aren't saved" with scenarios {
-  given = "processes 5000\nsample\n0-4999 main\n"
-  saved = "processes 5000\nsample\n"
-  with_tool(() => check_output("--stacks - --silent 5000 --save -", saved, given))
-}
-
-test "the file that's being read is replaced whole, or not at all" with scenarios {
-  arguments = "--stacks run.txt --from 2 --save run.txt"
-  with_tool(() => {
-    write_file("run.txt", messy_recording)
-    if each(true, false) {
-      scenarios.check_all_or_nothing(arguments)
-    } else {
-      expect run_command(arguments).exit_code == 0
-      expect read_file("run.txt") == tidy_recording
-    }
-  })
-}
-
-test "a refused run saves nothing" with scenarios {
-  arguments =
-    each("--stacks -", "--stacks run.txt --from 5", "--stacks run.txt --silent 10", "--crashes 273")
-  with_tool(() => {
-    write_file("run.txt", messy_recording)
-    check_refused("{arguments} --save run.txt", mixed_dumps, "")
-    expect read_file("run.txt") == messy_recording
-  })
-}
-
-test "a failure to save exits with 1" with scenarios {
-  with_tool(() => {
-    result = run_command("-n 4 --save absent/run.txt")
-    expect result.exit_code == 1 and result.stdout == ""
-    expect result.stderr.starts_with("stuck: can't save the recording")
-  })
-}
-
-// Stacks that share calls, or that look like other parts of a recording.
-table Trail | calls: Str {
-  plain     | "main"
-  deeper    | "main;solve"
-  spaced    | "main;f(int,  char);é\u{a0}"
-  comment   | "# 1;sample"
-  numeric   | "0-5,7 main;processes 8"
-}
-
-// Where each process is in each of three samples.
-type Trails = List<[Trail?; 3]> where 1 <= it.size <= 16
-
-// Gives each process its own line, in any order.
-fn recording_of(trails: Trails, seed: Int) -> Text {
-  var rng = random.new(seed), text = "processes {trails.size}\n"
-  for index in 0..3 {
-    var order = numbers_where(trails.size, _ => true)
-    rng.shuffle(edit order)
-    text.add("sample\n")
-    for p in order {
-      if trails[p][index] is some(trail) { text.add("{p} {trail.calls}\n") }
-    }
-  }
-
-  text
-}
-
-// Reads a tidy recording without the program's parser, into each sample's processes and stacks.
-fn entries_in(recording: Str) -> List<List<(Int, Text)>> {
-  var samples = List<List<(Int, Text)>>()
-  for line in recording.lines()[1..] {
-    (label, some(calls)) = line.cut(' ') else {
-      samples.push([])
-      continue
-    }
-
-    for p in expand(label) { samples[samples.size - 1].push((p, calls)) }
-  }
-
-  samples.map(entries => entries.sorted())
-}
-
-fn saved_from(recording: Str, arguments: Str) -> Text {
-  result = run_command("--stacks - --save - {arguments}", recording)
-  expect result.exit_code == 0 and result.stderr == ""
-  result.stdout
-}
-
-fn with_crashes(trails: Trails, wanted: u8, seed: Int) -> Text {
-  count = Int(wanted) % (Layout.new(trails.size, 2).collector_count() + 1)
-  "--fanout 2 --crashes {count} --seed={seed}"
-}
-
-test "with no loss and short delays, the samples have all that the recording lists" (
-  trails: Trails,
-  crashes: u8,
-  seed: Int,
-) with scenarios {
-  (first, delay) = each((1, "199ms"), (2, "10ms"), (3, "0ms"))
-  given = recording_of(trails, seed)
-  with_tool(() => {
-    saved =
-      saved_from(given, "--from {first} --delay {delay} {with_crashes(trails, crashes, seed)}")
-    expect entries_in(saved) == entries_in(given)[first - 1..]
-  })
-}
-
-test "whatever goes wrong, what's saved is true to the recording, and reads back" (
-  trails: Trails,
-  crashes: u8,
-  loss: Percent,
-  delay: u8,
-  seed: Int,
-) with scenarios {
-  trouble = "--loss {loss} --delay {3 * Int(delay)}ms --silent {each(0, 1)}"
-  given = recording_of(trails, seed)
-  with_tool(() => {
-    saved = saved_from(given, "{trouble} {with_crashes(trails, crashes, seed)}")
-    expect entries_in(saved).size == 3
-    for index, entries in entries_in(saved) {
-      expect Set.of(entries_in(given)[index]).has_all(Set.of(entries))
-    }
-
-    expect saved_from(saved, "") == saved
-  })
-}
-
-test "the tree, the lists and the picks stop at a folded call" with scenarios {
-  with_tool(() => check_example("fold_libraries", "--fold pthread_ --fold MPI_"))
-}
-
-test "the outermost folded call counts, and a stack that ends there is whole" with scenarios {
-  with_tool(() => check_example("fold_outermost", "--fold MPI_Barrier --fold MPI_ --fold MPI_"))
-}
-
-test "every sample's tree is folded, and so are doubtful groups" with scenarios {
-  with_tool(() => check_example("fold_every_sample", "--from 2 --every-sample --fold MPI_"))
-}
-
-test "a pick has just one call if its stack's first is folded" with scenarios {
-  with_tool(() => check_example("fold_first_call", "--fold start_thread"))
-}
-
-test "a made-up job is folded too" with scenarios {
-  arguments = "-n 16 --delay 0ms --fold MPI_Wait --fold pack"
-  with_tool(() => check_output(arguments, report_named("fold_made_up")))
-}
-
-test "no character of a prefix is a wildcard or a separator" with scenarios {
-  with_tool(() => check_example("fold_exact", "--fold 'MPI_*' --fold M.I --fold 'Map<int, C'"))
-}
-
-test "folding leaves whole stacks and every range in what's saved" with scenarios {
-  (even, odd) = (every_other(0), every_other(1))
-  sending = "{even} main;halo;MPI_Send;progress;writev\n"
-  receiving = "{odd} main;halo;MPI_Recv;progress;poll\n"
-  given = "processes 120\nsample\n{receiving}{sending}"
-  saved = "processes 120\nsample\n{sending}{receiving}"
-  with_tool(() => {
-    check_output("--stacks - --fold MPI_ --save -", saved, given)
-    report = run_command("--stacks - --fold MPI_ --save run.txt", given).stdout
-    expect report.contains("MPI_Send > …") and not report.contains("progress")
-    expect read_file("run.txt") == saved
-  })
-}
-
-fn every_other(first: Int) -> Text { List.filled_by(60, n => "{first + 2 * n}").join(",") }
-
-test "an empty prefix is refused, and nothing is saved" with scenarios {
-  saving = each("", "--save -", "--save run.txt")
-  with_tool(() => {
-    check_refused("-n 16 --fold pack --fold '' {saving}", "", "--fold")
-    expect read_file("run.txt") is none
-  })
 }
 
 test "a hung machine is picked, though it's too common to be unusual" with scenarios {
@@ -579,51 +324,6 @@ test "a lone stuck process is drawn among ten stuck pairs" with scenarios {
     write_file("hang.txt", "processes 100\n{sample}{sample}")
     expect sections("--stacks hang.txt")[1].lines().last_items(2)
       == ["    1  ├─ lone  [20]  ← stuck", "   81  └─ … hidden: 1 group of 79, 1 group of 2"]
-  })
-}
-
-test "a second recording to read, or file to save, is refused" with scenarios {
-  with_tool(() => {
-    for name in ["a.txt", "b.txt"] { write_file(name, "processes 2\nsample\n0-1 main;solve\n") }
-    check_refused("--stacks a.txt --stacks b.txt", "", "--stacks")
-    check_refused("-n 4 --save a --save b", "", "--save")
-    expect read_file("a") is none and read_file("b") is none
-  })
-}
-
-type FileOption = stacks | save
-type Spelling = apart | joined | dash
-type Mentions = List<(FileOption, Spelling)> where it.size <= 4
-
-fn mention(option: FileOption, spelling: Spelling) -> Text {
-  match spelling {
-    :apart => "--{option.name} {option.name}_apart"
-    :joined => "--{option.name}={option.name}_joined"
-    :dash => "--{option.name} -"
-  }
-}
-
-// Other options can still be repeated, and a value that looks like --stacks or --save isn't one.
-test "each file that's named is used, or else the run is refused" (mentions: Mentions)
-    with scenarios {
-  named = mentions.map(((option, spelling)) => mention(option, spelling)).join(" ")
-  arguments = "--seed 2 --seed 3 --fold=--stacks --fold=--save --fold save {named}"
-  repeated = FileOption.all.filter(option => mentions.count(each => each.0 == option) > 1)
-  with_tool(() => {
-    for name in ["stacks_apart", "stacks_joined"] { write_file(name, tidy_recording) }
-    small_job = if mentions.any(each => each.0 is :stacks) { "" } else { "-n 9" }
-    result = run_command("{arguments} {small_job}", tidy_recording)
-    if repeated.is_empty() {
-      expect result.exit_code == 0 and result.stderr == ""
-    } else {
-      expect result.exit_code == 2 and result.stdout == ""
-      expect repeated.any(option => result.stderr.contains("--{option.name}"))
-    }
-
-    for spelling in Spelling.all[..2] {
-      expect (read_file("save_{spelling.name}") is not none)
-        == (repeated.is_empty() and mentions.has((:save, spelling)))
-    }
   })
 }
 
