@@ -1,6 +1,8 @@
 // Command lines and recordings that the command refuses.
 import server/scenarios { read_file, run_command, write_file }
-import ../main { check_refused, messy_recording, recording_named, tidy_recording, with_tool }
+import ../main {
+  check_output, check_refused, messy_recording, recording_named, tidy_recording, with_tool,
+}
 
 test "options that make no sense are refused" with scenarios {
   arguments = each(
@@ -26,6 +28,19 @@ test "a made-up job's options are refused with a recording, even at their defaul
   with_tool(() => {
     check_refused("--stacks - {option}", "processes 4096\nsample\n0-4095 main\n", "--stacks")
   })
+}
+
+test "a crash has to name a collector that the tree has" with scenarios {
+  with_tool(() => check_refused("-n 64 --fanout 4 --crash 21", "", "--crash"))
+}
+
+test "too many silent processes are refused before too many crashes, in the job's own words"
+    with scenarios {
+  (job, complaint) = each(
+    ("-n 9", "--silent is more than --processes"),
+    ("--stacks -", "--silent is more than the recording's processes: it has 9"),
+  )
+  with_tool(() => check_refused("{job} --silent 10 --crash 1", tidy_recording, complaint))
 }
 
 test "faults go by the recording's size" with scenarios {
@@ -76,6 +91,16 @@ test "a refused run saves nothing" with scenarios {
     write_file("run.txt", messy_recording)
     check_refused("{arguments} --save run.txt", mixed_dumps, "")
     expect read_file("run.txt") == messy_recording
+  })
+}
+
+test "an older recording still reads back after a refused run" with scenarios {
+  older = "processes 2\nsample\n0-1 main;older\n"
+  with_tool(() => {
+    write_file("hang.txt", "processes 2\nsample\n0-1 main;setup\nsample\n0-1 main;solve\n")
+    write_file("run.txt", older)
+    check_refused("--stacks hang.txt --from 3 --save run.txt", "", "--from")
+    check_output("--stacks run.txt --save -", older)
   })
 }
 

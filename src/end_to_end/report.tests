@@ -9,12 +9,32 @@ test "a hung ring, from start to finish" with scenarios {
   with_tool(() => check_output("-n 64 --fanout 4 --groups 4", report_named("ring")))
 }
 
+test "a hung disk, in a shortened tree" with scenarios {
+  arguments = "--job storage -n 256 --samples 3 --groups 3 --delay 0ms"
+  with_tool(() => check_output(arguments, report_named("storage")))
+}
+
+test "a healthy job with two silent processes" with scenarios {
+  arguments = "--job healthy -n 48 --silent 2 --groups 2 --delay 0ms"
+  with_tool(() => check_output(arguments, report_named("silent_pair")))
+}
+
 test "a recorded hang, from a file or standard input" with scenarios {
   with_tool(() => {
     write_file("hang.txt", recording_named("ocean"))
     check_output("--stacks hang.txt --delay 0ms", report_named("ocean"))
     check_output("--stacks - --delay 0ms", report_named("ocean"), recording_named("ocean"))
   })
+}
+
+test "a recorded hang, where a collector and its child both crash" with scenarios {
+  with_tool(() => check_example("two_crashes", "--fanout 2 --crash 1 --crash 3"))
+}
+
+// The recording has a byte-order mark and leading zeros, and the last --ranges is the one that
+// counts.
+test "a recorded job with two outermost calls" with scenarios {
+  with_tool(() => check_example("two_outermost", "--ranges 9 --ranges 2"))
 }
 
 test "skipped samples count for nothing, and the rest keep their numbers" with scenarios {
