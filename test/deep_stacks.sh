@@ -1,26 +1,18 @@
 #!/bin/sh
 # Runs the built program, $PROGRAM, on a large job whose stacks are deep and mostly the same.
 set -eu
+. "$(dirname "$0")/helpers.sh"
 
 # Prints a stack of $1 calls.
 recursion() {
   awk -v depth="$1" 'BEGIN { printf "main"; for (i = 1; i < depth; i++) printf ";rec" }'
 }
 
-examine() {
-  timeout 60 "$PROGRAM" --stacks stacks "$@" > out ||
-    { echo "'--stacks stacks $*' failed, or took over a minute"; exit 1; }
-}
-
-expect_line() {
-  grep -qxF -- "$1" out || { echo "expected the line '$1', but got:"; head -c 4000 out; exit 1; }
-}
-
 {
   echo 'processes 100000'
   for sample in 1 2 3 4 5; do printf 'sample\n0-99999 %s\n' "$(recursion 1000)"; done
 } > stacks
-examine --save saved
+run_within 60 --stacks stacks --save saved
 expect_line '  0: waiting in rec > rec (one of 100,000)'
 cmp stacks saved
 
@@ -40,7 +32,7 @@ cmp stacks saved
 
 # The depth costs little however many collectors there are, and whoever ends up asking whom.
 for options in '' '--fanout 2' '--fanout 100000' '--crashes 3000 --loss 5'; do
-  examine $options
+  run_within 60 --stacks stacks $options
   expect_line 'Across the samples: 99,990 moved, 10 never moved.'
   expect_line '  10: stuck in main > lock_0'
 done

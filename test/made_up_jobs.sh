@@ -1,10 +1,7 @@
 #!/bin/sh
-# Runs the built program, $PROGRAM, at full size. It starts in an empty folder.
+# Runs the built program, $PROGRAM, on made-up jobs at full size.
 set -eu
-
-expect_line() {
-  grep -qxF -- "$1" out || { echo "expected the line '$1', but got:"; cat out; exit 1; }
-}
+. "$(dirname "$0")/helpers.sh"
 
 "$PROGRAM" > out
 expect_line 'Sample 5: 4,096 reported, 0 missing'
@@ -25,5 +22,5 @@ if [ -w /dev/full ]; then
   status=0
   "$PROGRAM" > /dev/full 2> out || status=$?
   [ "$status" = 1 ] && grep -q '^stuck: the output is incomplete' out ||
-    { echo "expected exit code 1 for a full disk, but got $status:"; cat out; exit 1; }
+    fail_expecting "exit code 1 and a complaint for a full disk (the code was $status)"
 fi
