@@ -1,4 +1,5 @@
-import ./helpers { Place, check_picture, read_picture, read_sizes, set_of, tree_of }
+import ./drawn_tree { check_picture, read_picture, read_sizes }
+import ./helpers { Place, set_of, tree_of }
 import ./messages { Report }
 
 type Few = Int where 1 <= it <= 8

@@ -1,9 +1,8 @@
 // These tests compare the printed text with what a plain model says of the job itself.
 import random
-import ./helpers {
-  Crowd, Crowds, Habit, Life, Place, check_picture, expand, frozen, lives_of, max_samples,
-  numbers_where, stack,
-}
+import ./crowds { Crowd, Crowds, Habit, lives_of, max_samples }
+import ./drawn_tree { check_picture, read_sizes }
+import ./helpers { Life, Place, expand, frozen, numbers_where, stack }
 import ./layout { Layout }
 import ./network { Conditions }
 
@@ -106,7 +105,7 @@ fn check_list(lines: [Str], groups: [StillGroup], max_groups: Size) {
     expect frames.trim() == group.place.frames.replace(" ", " > ")
   }
 
-  hidden = lines[shown.size..].flat_map(line => helpers.read_sizes(line))
+  hidden = lines[shown.size..].flat_map(line => read_sizes(line))
   expect hidden.sorted() == groups[shown.size..].map(group => group.members.size).sorted()
 }
 

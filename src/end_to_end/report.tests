@@ -1,7 +1,8 @@
 // Whole reports, and their overviews, trees and labels.
 import random
 import server/scenarios { write_file }
-import ../helpers { expand, number, read_picture }
+import ../drawn_tree { read_picture }
+import ../helpers { expand, number }
 import ../job { Job }
 import ../main { check_example, check_output, recording_named, report_named, sections, with_tool }
 
