@@ -1,10 +1,14 @@
-// These tests compare the printed text with what a plain model says of the job itself.
+// These tests compare the printed text with what model.tests says of the job itself.
 import random
 import ./crowds { Crowd, Crowds, Habit, lives_of, max_samples }
 import ./drawn_tree { check_picture, read_sizes }
-import ./helpers { Life, Place, expand, frozen, numbers_where, stack }
+import ./helpers { Life, Place, expand, frozen, numbers_where }
 import ./layout { Layout }
 import ./network { Conditions }
+import ./model {
+  StillGroup, answers_of, common_groups, doubtful_groups, folded_finding, folded_tree, limit_of,
+  movers, pick_lines, still_groups, unusual_groups,
+}
 
 type Few = Int where 1 <= it <= 4
 
@@ -25,55 +29,6 @@ fn printed(
   text.split_text("\n\n").map(section => Text(section.trim_end())).split_off(1)
 }
 
-data StillGroup { place: Place, members: List<Int> }
-
-fn answers_of(life: Life) -> List<Place> { life.filter_map(place => place) }
-
-fn movers(lives: [Life]) -> List<Int> {
-  numbers_where(lives.size, p => Set.of(answers_of(lives[p])).size > 1)
-}
-
-// The groups that never moved, smallest first.
-fn still_groups(lives: [Life]) -> List<StillGroup> {
-  var groups = Place.all.map(place => StillGroup {
-    place,
-    members: numbers_where(lives.size, p => {
-      answers = answers_of(lives[p])
-      answers.size >= 2 and answers.all(answer => answer == place)
-    }),
-  })
-
-  groups.retain(group => not group.members.is_empty())
-  groups.sorted_by(group => (group.members.size, group.members[0]))
-}
-
-fn limit_of(lives: [Life]) -> Int {
-  heard_twice = lives.count(life => answers_of(life).size >= 2)
-  var limit = 1
-  while (limit + 1) * (limit + 1) <= heard_twice { limit += 1 }
-  limit
-}
-
-fn small_groups(lives: [Life]) -> List<StillGroup> {
-  still_groups(lives).filter(group => group.members.size <= limit_of(lives))
-}
-
-fn is_often_missing(life: Life) -> Bool {
-  life.count(place => place is none) >= life.size.ceil_div(2)
-}
-
-fn unusual_groups(lives: [Life]) -> List<StillGroup> {
-  small_groups(lives).filter(group => group.members.any(p => not is_often_missing(lives[p])))
-}
-
-fn doubtful_groups(lives: [Life]) -> List<StillGroup> {
-  small_groups(lives).filter(group => group.members.all(p => is_often_missing(lives[p])))
-}
-
-fn common_groups(lives: [Life]) -> List<StillGroup> {
-  still_groups(lives)[small_groups(lives).size..].reversed()
-}
-
 fn check_sample(section: Str, lives: [Life], index: Int, max_groups: Int) {
   (heading, drawing) = section.cut('\n')
   (counts, label) = heading.cut_text("  [")
@@ -84,14 +39,6 @@ fn check_sample(section: Str, lives: [Life], index: Int, max_groups: Int) {
 
   suspects = unusual_groups(lives).map(group => group.members)
   check_picture(drawing else "", lives.map(life => life[index]), suspects, max_groups)
-}
-
-test "each heading is followed by that sample's own stacks" (crowds: Crowds, max_groups: Few) {
-  sample_count = each(1..=max_samples)
-  lives = lives_of(crowds, sample_count)
-  every_sample = printed(lives, max_groups, true)
-  for index in 0..sample_count { check_sample(every_sample[index], lives, index, max_groups) }
-  expect printed(lives, max_groups, false) == every_sample[sample_count - 1..]
 }
 
 // Checks that the lines give the first groups in full, and the size of each of the others.
@@ -107,52 +54,6 @@ fn check_list(lines: [Str], groups: [StillGroup], max_groups: Size) {
 
   hidden = lines[shown.size..].flat_map(line => read_sizes(line))
   expect hidden.sorted() == groups[shown.size..].map(group => group.members.size).sorted()
-}
-
-// The processes that one pick is made from, and what's said of them.
-data Candidates { members: List<Int>, state: Text }
-
-fn Candidates.of_group(group: StillGroup, state: Str) -> Candidates {
-  Candidates { members: group.members, state: "{state} in {last_calls(group.place)}" }
-}
-
-fn is_gone(life: Life) -> Bool { life is [.., none, none] }
-
-fn last_calls(place: Place) -> Text { stack(place.frames).last_items(2).join(" > ") }
-
-fn candidates_in_order(lives: [Life]) -> List<Candidates> {
-  silent = numbers_where(lives.size, p => answers_of(lives[p]).is_empty())
-  vanished = numbers_where(lives.size, p => is_gone(lives[p]) and not silent.has(p))
-  moving = movers(lives).filter(p => not is_gone(lives[p]))
-  common = common_groups(lives)
-
-  var kinds = unusual_groups(lives).map(group => Candidates.of_group(group, "stuck"))
-  if doubtful_groups(lives).first() is some(first) {
-    kinds.push(Candidates.of_group(first, "possibly stuck"))
-  }
-
-  kinds.push(Candidates { members: silent, state: "missing from every sample" })
-  kinds.push(Candidates { members: vanished, state: "missing from the last two samples" })
-  if common.size >= 2 {
-    kinds.push(Candidates.of_group(common[common.size - 1], "waiting"))
-  }
-
-  if common.size >= 1 { kinds.push(Candidates.of_group(common[0], "waiting")) }
-  kinds + [Candidates { members: moving, state: "still moving" }]
-}
-
-fn pick_lines(lives: [Life]) -> List<Text> {
-  last = lives[0].size - 1
-  var lines = List<Text>(), picked = List<Int>()
-  for kind in candidates_in_order(lives) {
-    free = kind.members.filter(p => not picked.has(p))
-    process = (free.first_where(p => lives[p][last] is not none) else free.first()) else continue
-    company = if kind.members.size == 1 { "" } else { " (one of {kind.members.size})" }
-    lines.push("  {process}: {kind.state}{company}")
-    picked.push(process)
-  }
-
-  copy lines.first_items(5)
 }
 
 // Checks all that's printed after the samples.
@@ -187,6 +88,16 @@ fn check_findings(lives: [Life], max_groups: Few) {
   expect sections == if picks.is_empty() { [] } else { ["Processes to debug:\n{picks}"] }
 }
 
+const restless: Habit = :follows([:main, :solve, :main, :solve, :main, :solve])
+
+test "each heading is followed by that sample's own stacks" (crowds: Crowds, max_groups: Few) {
+  sample_count = each(1..=max_samples)
+  lives = lives_of(crowds, sample_count)
+  every_sample = printed(lives, max_groups, true)
+  for index in 0..sample_count { check_sample(every_sample[index], lives, index, max_groups) }
+  expect printed(lives, max_groups, false) == every_sample[sample_count - 1..]
+}
+
 test "the findings are those of a plain model" (crowds: Crowds, max_groups: Few) {
   check_findings(lives_of(crowds, each(1..=max_samples)), max_groups)
 }
@@ -205,8 +116,6 @@ test "small groups that miss samples are judged as a plain model judges them" (
   check_sample(printed(lives, max_groups, false)[0], lives, sample_count - 1, max_groups)
   check_findings(lives, max_groups)
 }
-
-const restless: Habit = :follows([:main, :solve, :main, :solve, :main, :solve])
 
 // 36 processes are heard from twice, so that a group of seven is common.
 const mixed_job: List<Crowd> = [
@@ -270,55 +179,6 @@ test "the overview gives the lost messages whenever there are any" (loss: Few, s
       0 => ""
       else => "The network lost {outcome.dropped} of {outcome.sent} messages.\n"
     }
-}
-
-// The calls that are written for a stack, with "…" for the rest.
-fn folded(frames: [Text], prefixes: [fold.Prefix]) -> List<Text> {
-  var written = List<Text>(), is_inside = false
-  for frame in frames {
-    if is_inside { return written + ["…"] }
-    written.push(frame)
-    is_inside = prefixes.any(prefix => frame.first_bytes(prefix.size) == prefix)
-  }
-
-  written
-}
-
-fn calls_in(path: Str) -> List<Text> {
-  if path.starts_with("(") { [] } else { stack(path.replace(" > ", " ")) }
-}
-
-// Folds a printed tree by hand, changing nothing but the names on its lines.
-fn folded_tree(lines: [Str], prefixes: [fold.Prefix]) -> List<Text> {
-  var branches = List<(Int, List<Text>)>()
-  lines.map(line => {
-    (start, some(label)) = line.cut_text("  [") else return Text(line)
-    name = start.cut_text("─ ").1 else start.trim_chars(count_column)
-    stem = start.trim_suffix(name)
-    branches.retain(branch => branch.0 < stem.char_count())
-    depth = branches.sum(branch => branch.1.size)
-    branches.push((stem.char_count(), calls_in(name)))
-
-    whole = branches.flat_map(branch => branch.1)
-    written = folded(whole, prefixes)
-    if written == whole { return Text(line) }
-    "{stem}{written.last_items(max(written.size - depth, 1)).join(" > ")}  [{label}"
-  })
-}
-
-const count_column = ascii_set(" 0123456789")
-
-// Does the same for a line of a list, or a pick.
-fn folded_finding(line: Str, lives: [Life], prefixes: [fold.Prefix]) -> Text {
-  if line.cut_text("]  ") is (start, some(path)) {
-    return "{start}]  {folded(calls_in(path), prefixes).join(" > ")}"
-  }
-
-  if not line.contains(" in ") { return line }
-  place = answers_of(lives[helpers.number(line.trim().cut(':').0)])[0]
-  written = folded(stack(place.frames), prefixes)
-  ending = written.last_items(if written.has("…") { 3 } else { 2 })
-  line.replace(" in {last_calls(place)}", " in {ending.join(" > ")}")
 }
 
 // The last three begin no call's name.
