@@ -25,8 +25,8 @@ fn Habit.place_at(self, index: Int) -> Place? {
   }
 }
 
-pub fn lives_of(crowds: [Crowd], sample_count: Size) -> List<Life> {
-  var lives = List<Life>()
+pub fn lives_of(crowds: [Crowd], sample_count: Size) -> List<Life<Place>> {
+  var lives = List<Life<Place>>()
   for crowd in crowds {
     lives.grow_by(crowd.size, List.filled_by(sample_count, index => crowd.habit.place_at(index)))
   }

@@ -1,6 +1,9 @@
-// Plain ways to build and read ranges and call trees, for the tests of several modules.
+// Plain ways to build and read ranges, call trees and jobs, for the tests of several modules.
 import ./calls { CallTree, Stack }
 import ./ranges { Ranges }
+
+pub type UpToFour = Int where 1 <= it <= 4
+pub type UpToEight = Int where 1 <= it <= 8
 
 pub fn set_of(numbers: [Int]) -> Ranges {
   var set = ranges.empty()
@@ -73,5 +76,11 @@ pub fn numbers_where(count: Size, is_wanted: fn(Int) -> Bool) -> List<Int> {
   List.filled_by(count, n => Int(n)).filter(n => is_wanted(n))
 }
 
-// Where a process is in each sample, or none if it doesn't answer.
-pub type Life = List<Place?>
+// Where a process is in each sample, or none if it doesn't answer. P is a table of stacks, as Place
+// is.
+pub type Life<P> = List<P?>
+
+pub type ShortLife<P> = Life<P> where it.size == 3
+
+// A generated job of three samples, with a life for each process.
+pub type Lives<P> = List<ShortLife<P>> where 1 <= it.size <= 24

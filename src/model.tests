@@ -5,14 +5,14 @@ import ./helpers { Life, Place, number, numbers_where, stack }
 
 pub data StillGroup { place: Place, members: List<Int> }
 
-pub fn answers_of(life: Life) -> List<Place> { life.filter_map(place => place) }
+pub fn answers_of(life: Life<Place>) -> List<Place> { life.filter_map(place => place) }
 
-pub fn movers(lives: [Life]) -> List<Int> {
+pub fn movers(lives: [Life<Place>]) -> List<Int> {
   numbers_where(lives.size, p => Set.of(answers_of(lives[p])).size > 1)
 }
 
 // The groups that never moved, smallest first.
-pub fn still_groups(lives: [Life]) -> List<StillGroup> {
+pub fn still_groups(lives: [Life<Place>]) -> List<StillGroup> {
   var groups = Place.all.map(place => StillGroup {
     place,
     members: numbers_where(lives.size, p => {
@@ -25,30 +25,30 @@ pub fn still_groups(lives: [Life]) -> List<StillGroup> {
   groups.sorted_by(group => (group.members.size, group.members[0]))
 }
 
-pub fn limit_of(lives: [Life]) -> Int {
+pub fn limit_of(lives: [Life<Place>]) -> Int {
   heard_twice = lives.count(life => answers_of(life).size >= 2)
   var limit = 1
   while (limit + 1) * (limit + 1) <= heard_twice { limit += 1 }
   limit
 }
 
-fn small_groups(lives: [Life]) -> List<StillGroup> {
+fn small_groups(lives: [Life<Place>]) -> List<StillGroup> {
   still_groups(lives).filter(group => group.members.size <= limit_of(lives))
 }
 
-fn is_often_missing(life: Life) -> Bool {
+fn is_often_missing(life: Life<Place>) -> Bool {
   life.count(place => place is none) >= life.size.ceil_div(2)
 }
 
-pub fn unusual_groups(lives: [Life]) -> List<StillGroup> {
+pub fn unusual_groups(lives: [Life<Place>]) -> List<StillGroup> {
   small_groups(lives).filter(group => group.members.any(p => not is_often_missing(lives[p])))
 }
 
-pub fn doubtful_groups(lives: [Life]) -> List<StillGroup> {
+pub fn doubtful_groups(lives: [Life<Place>]) -> List<StillGroup> {
   small_groups(lives).filter(group => group.members.all(p => is_often_missing(lives[p])))
 }
 
-pub fn common_groups(lives: [Life]) -> List<StillGroup> {
+pub fn common_groups(lives: [Life<Place>]) -> List<StillGroup> {
   still_groups(lives)[small_groups(lives).size..].reversed()
 }
 
@@ -59,11 +59,11 @@ fn Candidates.of_group(group: StillGroup, state: Str) -> Candidates {
   Candidates { members: group.members, state: "{state} in {last_calls(group.place)}" }
 }
 
-fn is_gone(life: Life) -> Bool { life is [.., none, none] }
+fn is_gone(life: Life<Place>) -> Bool { life is [.., none, none] }
 
 fn last_calls(place: Place) -> Text { stack(place.frames).last_items(2).join(" > ") }
 
-fn candidates_in_order(lives: [Life]) -> List<Candidates> {
+fn candidates_in_order(lives: [Life<Place>]) -> List<Candidates> {
   silent = numbers_where(lives.size, p => answers_of(lives[p]).is_empty())
   vanished = numbers_where(lives.size, p => is_gone(lives[p]) and not silent.has(p))
   moving = movers(lives).filter(p => not is_gone(lives[p]))
@@ -84,7 +84,7 @@ fn candidates_in_order(lives: [Life]) -> List<Candidates> {
   kinds + [Candidates { members: moving, state: "still moving" }]
 }
 
-pub fn pick_lines(lives: [Life]) -> List<Text> {
+pub fn pick_lines(lives: [Life<Place>]) -> List<Text> {
   last = lives[0].size - 1
   var lines = List<Text>(), picked = List<Int>()
   for kind in candidates_in_order(lives) {
@@ -135,7 +135,7 @@ pub fn folded_tree(lines: [Str], prefixes: [fold.Prefix]) -> List<Text> {
 }
 
 // Does the same for a line of a list, or a pick.
-pub fn folded_finding(line: Str, lives: [Life], prefixes: [fold.Prefix]) -> Text {
+pub fn folded_finding(line: Str, lives: [Life<Place>], prefixes: [fold.Prefix]) -> Text {
   if line.cut_text("]  ") is (start, some(path)) {
     return "{start}]  {folded(calls_in(path), prefixes).join(" > ")}"
   }

@@ -1,13 +1,11 @@
 import ./drawn_tree { check_picture, read_picture, read_sizes }
-import ./helpers { Place, set_of, tree_of }
+import ./helpers { Place, UpToEight, set_of, tree_of }
 import ./messages { Report }
-
-type Few = Int where 1 <= it <= 8
 
 test "a drawn branch lists just its processes, and every other group's size is given" (
   places: List<Place?>,
-  groups: Few,
-  suspected: List<Few>,
+  groups: UpToEight,
+  suspected: List<UpToEight>,
 ) {
   // As in a run, the suspects at one stack are one group.
   var by_place = Map<Place?, List<Int>>()
@@ -66,7 +64,7 @@ test "groups that part ways inside a folded call keep their lines, marks and hid
 }
 
 test "the line for hidden groups gives every size, however many there are" (
-  runs: List<(u16, Few)>,
+  runs: List<(u16, UpToEight)>,
 ) {
   var sizes = List<Int>.filled(1200, 1)
   for (size, count) in runs { sizes.grow_by(count, Int(size) + 1) }

@@ -1,8 +1,6 @@
-import ./helpers { Place, expand, frozen, members, stacks_of }
+import ./helpers { Lives, Place, ShortLife, expand, frozen, members, stacks_of }
 import ./network { Percent }
 
-// A generated job: where each process is in each of three samples, or none if it doesn't answer.
-type Script = List<[Place?; 3]> where 1 <= it.size <= 24
 type SmallFanout = Int where 2 <= it <= 4
 
 // A message and its reply then take less than the 400ms that eight asks do.
@@ -10,14 +8,14 @@ type ShortDelay = Int where 0 <= it < 200
 
 data Mishap { victim: u8, sample: u8, after_ms: u8 }
 
-fn run_script(
-  script: Script,
+fn run_lives(
+  lives: Lives<Place>,
   fanout: SmallFanout,
   conditions: Conditions,
   mishaps: [Mishap],
   seed: Int,
 ) -> Outcome {
-  layout = Layout.new(script.size, fanout)
+  layout = Layout.new(lives.size, fanout)
   var plan = Plan { layout, sample_count: 3, conditions }
   for mishap in mishaps {
     if layout.collector_count() == 0 { break }
@@ -28,7 +26,7 @@ fn run_script(
     })
   }
 
-  run(plan, random.new(seed), (process, sample) => frozen((try script[process][sample - 1]).frames))
+  run(plan, random.new(seed), (process, sample) => frozen((try lives[process][sample - 1]).frames))
 }
 
 fn is_still(places: [Place]) -> Bool {
@@ -38,17 +36,17 @@ fn is_still(places: [Place]) -> Bool {
 fn has_moved(places: [Place]) -> Bool { places.any(place => place != places[0]) }
 
 test "crashes cost no process, and the stuck ones are all found" (
-  script: Script,
+  lives: Lives<Place>,
   fanout: SmallFanout,
   mishaps: List<Mishap>,
   delay: ShortDelay,
   seed: Int,
 ) {
   max_delay = each(10ms, Duration.from_ms(delay))
-  outcome = run_script(script, fanout, Conditions { max_delay }, mishaps, seed)
+  outcome = run_lives(lives, fanout, Conditions { max_delay }, mishaps, seed)
   if mishaps.is_empty() { expect outcome.lost.is_empty() }
   expect outcome.samples.size == 3
-  for process, places in script {
+  for process, places in lives {
     for index, sample in outcome.samples {
       expected: List<Text> = if places[index] is some(place) { [place.frames] } else { [] }
       expect stacks_of(sample.tree, process) == expected
@@ -63,7 +61,7 @@ test "crashes cost no process, and the stuck ones are all found" (
 
 // Delays of up to 765ms outlast a collector's patience, so live ones get given up on too.
 test "whatever is lost or late, each process is at its own stack or missing" (
-  script: Script,
+  lives: Lives<Place>,
   fanout: SmallFanout,
   mishaps: List<Mishap>,
   loss: Percent,
@@ -71,8 +69,8 @@ test "whatever is lost or late, each process is at its own stack or missing" (
   seed: Int,
 ) {
   conditions = Conditions { loss, max_delay: Duration.from_ms(3 * Int(delay)) }
-  outcome = run_script(script, fanout, conditions, mishaps, seed)
-  for process, places in script {
+  outcome = run_lives(lives, fanout, conditions, mishaps, seed)
+  for process, places in lives {
     var arrived = List<Place>()
     for index, sample in outcome.samples {
       if members(sample.missing).has(process) {
@@ -140,12 +138,12 @@ test "a sample ends even if no message arrives" {
 
 test "a move still counts when the stacks that show it never get to the top" {
   // Process 0 is at main in the first and third samples, and elsewhere in the second.
-  var script = List<[Place?; 3]>.filled(8, [:main, :main, :main])
-  script[0][1] = :solve
+  var lives = List<ShortLife<Place>>.filled(8, [:main, :main, :main])
+  lives[0][1] = :solve
   conditions = each(Conditions { max_delay: 500ms }, Conditions { loss: 60 })
   var seen_only_below = 0
   for seed in 0..300 {
-    outcome = run_script(script, 2, conditions, [], seed)
+    outcome = run_lives(lives, 2, conditions, [], seed)
     expect members(outcome.moved).all(process => process == 0)
     answers = outcome.samples.count(sample => not members(sample.missing).has(0))
     if answers < 2 and not outcome.moved.is_empty() { seen_only_below += 1 }

@@ -2,7 +2,7 @@
 import random
 import ./crowds { Crowd, Crowds, Habit, lives_of, max_samples }
 import ./drawn_tree { check_picture, read_sizes }
-import ./helpers { Life, Place, expand, frozen, numbers_where }
+import ./helpers { Life, Place, UpToFour, expand, frozen, numbers_where }
 import ./layout { Layout }
 import ./network { Conditions }
 import ./model {
@@ -10,12 +10,10 @@ import ./model {
   movers, pick_lines, still_groups, unusual_groups,
 }
 
-type Few = Int where 1 <= it <= 4
-
 // Returns the paragraphs that are printed for a job, after the overview. No label is cut short.
 fn printed(
-  lives: [Life],
-  max_groups: Few,
+  lives: [Life<Place>],
+  max_groups: UpToFour,
   draws_every_sample: Bool,
   folds: List<fold.Prefix> = [],
 ) -> List<Text> {
@@ -29,7 +27,7 @@ fn printed(
   text.split_text("\n\n").map(section => Text(section.trim_end())).split_off(1)
 }
 
-fn check_sample(section: Str, lives: [Life], index: Int, max_groups: Int) {
+fn check_sample(section: Str, lives: [Life<Place>], index: Int, max_groups: Int) {
   (heading, drawing) = section.cut('\n')
   (counts, label) = heading.cut_text("  [")
   missing = numbers_where(lives.size, p => lives[p][index] is none)
@@ -57,7 +55,7 @@ fn check_list(lines: [Str], groups: [StillGroup], max_groups: Size) {
 }
 
 // Checks all that's printed after the samples.
-fn check_findings(lives: [Life], max_groups: Few) {
+fn check_findings(lives: [Life<Place>], max_groups: UpToFour) {
   var sections = printed(lives, max_groups, false).split_off(1)
   still = still_groups(lives).sum(group => group.members.size)
   unknown = lives.count(life => answers_of(life).size < 2)
@@ -90,7 +88,7 @@ fn check_findings(lives: [Life], max_groups: Few) {
 
 const restless: Habit = :follows([:main, :solve, :main, :solve, :main, :solve])
 
-test "each heading is followed by that sample's own stacks" (crowds: Crowds, max_groups: Few) {
+test "each heading is followed by that sample's own stacks" (crowds: Crowds, max_groups: UpToFour) {
   sample_count = each(1..=max_samples)
   lives = lives_of(crowds, sample_count)
   every_sample = printed(lives, max_groups, true)
@@ -98,7 +96,7 @@ test "each heading is followed by that sample's own stacks" (crowds: Crowds, max
   expect printed(lives, max_groups, false) == every_sample[sample_count - 1..]
 }
 
-test "the findings are those of a plain model" (crowds: Crowds, max_groups: Few) {
+test "the findings are those of a plain model" (crowds: Crowds, max_groups: UpToFour) {
   check_findings(lives_of(crowds, each(1..=max_samples)), max_groups)
 }
 
@@ -106,7 +104,7 @@ test "the findings are those of a plain model" (crowds: Crowds, max_groups: Few)
 // misses its own samples.
 test "small groups that miss samples are judged as a plain model judges them" (
   stayers: List<(Place, [Bool; max_samples])>,
-  max_groups: Few,
+  max_groups: UpToFour,
 ) {
   var crowds =
     stayers.map(((place, answers)) => Crowd { habit: :stays_and_answers(place, answers), size: 1 })
@@ -171,7 +169,7 @@ test "the doubtful pick counts toward the five, and a large group is never doubt
 }
 
 // The job is small and the loss is light, so runs often lose no message, or just one.
-test "the overview gives the lost messages whenever there are any" (loss: Few, seed: Int) {
+test "the overview gives the lost messages whenever there are any" (loss: UpToFour, seed: Int) {
   plan = Plan { layout: Layout.new(4, 4), sample_count: 5, conditions: Conditions { loss } }
   outcome = simulation.run(plan, random.new(seed), (_, _) => frozen("main"))
   expect overview(plan, outcome, Room { groups: 1, ranges: 1 }).cut('\n').1
@@ -194,7 +192,7 @@ table Start  | prefix: fold.Prefix {
 
 test "folding changes just the names in a report, as a plain model does" (
   crowds: Crowds,
-  max_groups: Few,
+  max_groups: UpToFour,
   first: Start,
   second: Start,
 ) {
@@ -216,14 +214,14 @@ test "folding changes just the names in a report, as a plain model does" (
 
 test "a call that's only made inside folded calls is never named" (
   crowds: Crowds,
-  max_groups: Few,
+  max_groups: UpToFour,
 ) {
   for section in printed(lives_of(crowds, 4), max_groups, true, ["main", "help"]) {
     expect not section.contains("solve") and not section.contains("barrier")
   }
 }
 
-test "when no call is folded, the report is as it was" (crowds: Crowds, max_groups: Few) {
+test "when no call is folded, the report is as it was" (crowds: Crowds, max_groups: UpToFour) {
   lives = lives_of(crowds, 4)
   expect printed(lives, max_groups, true, ["Main", "olve", "solver", "(", "…"])
     == printed(lives, max_groups, true)

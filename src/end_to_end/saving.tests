@@ -1,7 +1,7 @@
 // What --save writes, and reading it back.
 import random
 import server/scenarios { read_file, run_command, write_file }
-import ../helpers { expand, numbers_where }
+import ../helpers { Lives, expand, numbers_where }
 import ../layout { Layout }
 import ../main { check_output, messy_recording, report_named, tidy_recording, with_tool }
 import ../network { Percent }
@@ -51,26 +51,23 @@ test "a failure to save exits with 1" with scenarios {
 }
 
 // Stacks that share calls, or that look like other parts of a recording.
-table Trail | calls: Str {
-  plain     | "main"
-  deeper    | "main;solve"
-  spaced    | "main;f(int,  char);é\u{a0}"
-  comment   | "# 1;sample"
-  numeric   | "0-5,7 main;processes 8"
+table OddPlace | calls: Str {
+  plain        | "main"
+  deeper       | "main;solve"
+  spaced       | "main;f(int,  char);é\u{a0}"
+  comment      | "# 1;sample"
+  numeric      | "0-5,7 main;processes 8"
 }
 
-// Where each process is in each of three samples.
-type Trails = List<[Trail?; 3]> where 1 <= it.size <= 16
-
 // Gives each process its own line, in any order.
-fn recording_of(trails: Trails, seed: Int) -> Text {
-  var rng = random.new(seed), text = "processes {trails.size}\n"
+fn recording_of(lives: Lives<OddPlace>, seed: Int) -> Text {
+  var rng = random.new(seed), text = "processes {lives.size}\n"
   for index in 0..3 {
-    var order = numbers_where(trails.size, _ => true)
+    var order = numbers_where(lives.size, _ => true)
     rng.shuffle(edit order)
     text.add("sample\n")
     for p in order {
-      if trails[p][index] is some(trail) { text.add("{p} {trail.calls}\n") }
+      if lives[p][index] is some(place) { text.add("{p} {place.calls}\n") }
     }
   }
 
@@ -98,36 +95,35 @@ fn saved_from(recording: Str, arguments: Str) -> Text {
   result.stdout
 }
 
-fn with_crashes(trails: Trails, wanted: u8, seed: Int) -> Text {
-  count = Int(wanted) % (Layout.new(trails.size, 2).collector_count() + 1)
+fn with_crashes(lives: Lives<OddPlace>, wanted: u8, seed: Int) -> Text {
+  count = Int(wanted) % (Layout.new(lives.size, 2).collector_count() + 1)
   "--fanout 2 --crashes {count} --seed={seed}"
 }
 
 test "with no loss and short delays, the samples have all that the recording lists" (
-  trails: Trails,
+  lives: Lives<OddPlace>,
   crashes: u8,
   seed: Int,
 ) with scenarios {
   (first, delay) = each((1, "199ms"), (2, "10ms"), (3, "0ms"))
-  given = recording_of(trails, seed)
+  given = recording_of(lives, seed)
   with_tool(() => {
-    saved =
-      saved_from(given, "--from {first} --delay {delay} {with_crashes(trails, crashes, seed)}")
+    saved = saved_from(given, "--from {first} --delay {delay} {with_crashes(lives, crashes, seed)}")
     expect entries_in(saved) == entries_in(given)[first - 1..]
   })
 }
 
 test "whatever goes wrong, what's saved is true to the recording, and reads back" (
-  trails: Trails,
+  lives: Lives<OddPlace>,
   crashes: u8,
   loss: Percent,
   delay: u8,
   seed: Int,
 ) with scenarios {
   trouble = "--loss {loss} --delay {3 * Int(delay)}ms --silent {each(0, 1)}"
-  given = recording_of(trails, seed)
+  given = recording_of(lives, seed)
   with_tool(() => {
-    saved = saved_from(given, "{trouble} {with_crashes(trails, crashes, seed)}")
+    saved = saved_from(given, "{trouble} {with_crashes(lives, crashes, seed)}")
     expect entries_in(saved).size == 3
     for index, entries in entries_in(saved) {
       expect Set.of(entries_in(given)[index]).has_all(Set.of(entries))
