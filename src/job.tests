@@ -1,7 +1,9 @@
+import ./helpers { numbers_where }
+
 // Returns the processes of a 64-process job that are in the same place in two samples in a row.
 fn unmoved(kind: Kind, culprit: Size) -> List<Int> {
   job = Job { kind, process_count: 64, culprit, seed: 7 }
-  List.filled_by(64, p => Int(p)).filter(p => job.stack_at(p, 1) == job.stack_at(p, 2))
+  numbers_where(64, p => job.stack_at(p, 1) == job.stack_at(p, 2))
 }
 
 test "each job stops the processes that it says it does" {
