@@ -1,6 +1,7 @@
 // Chooses which collectors crash and when, and which processes never answer.
 import random
-import ./layout { Layout, Positive }
+import ./counts { Positive }
+import ./layout { Layout }
 import ./simulation { Crash, Plan }
 
 // Plans a crash for each of the `named` collectors, and for `extra` others that are chosen at

@@ -1,7 +1,7 @@
 // The made-up jobs: where each process is in each sample.
 import random
 import ./calls { Stack }
-import ./layout { Positive }
+import ./counts { Positive }
 
 pub type Kind =
   | ring      // one process hangs on a lock, and the next waits for its message

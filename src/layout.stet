@@ -1,8 +1,7 @@
 // The shape of the tree of collectors, which every node knows from the start.
+import ./counts { Positive }
 import ./ranges { Span }
 
-// Counts fit in 32 bits, as MPI's process numbers do.
-pub type Positive = Int where 1 <= it <= 2_147_483_647
 pub type Fanout = Int where 2 <= it <= 2_147_483_647
 
 // The operator is whoever runs the command, and asks the front end for each sample.

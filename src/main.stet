@@ -4,10 +4,11 @@ import cli
 import io
 import random
 import ./calls { Stack }
+import ./counts { Positive }
 import ./faults
 import ./fold { Prefix }
 import ./job { Job }
-import ./layout { Fanout, Layout, Positive }
+import ./layout { Fanout, Layout }
 import ./network { Conditions, Percent }
 import ./picture { Room }
 import ./recording { Recording }

@@ -1,7 +1,7 @@
 // Shortens a call tree for display. Runs of calls become one line, and the groups that there's no
 // room for leave their sizes behind.
 import ./calls { CallTree, Stack }
-import ./layout { Positive }
+import ./counts { Positive }
 import ./ranges { Ranges }
 
 // `frames` are the calls that lead to a part from the fork above it.

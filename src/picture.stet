@@ -1,7 +1,7 @@
 // Draws a call tree as text, with a line for each branch.
 import ./calls { CallTree, Stack }
+import ./counts { Positive }
 import ./fold { Prefix }
-import ./layout { Positive }
 import ./outline { Outline }
 import ./ranges { Ranges }
 

@@ -1,7 +1,7 @@
 // A recorded job: where each process was in each sample.
 import sorted { SortedMap }
 import ./calls { Stack }
-import ./layout { Positive }
+import ./counts { Positive }
 import ./ranges { Span }
 
 pub data Recording { process_count: Positive, samples: List<Roster> }

@@ -1,6 +1,6 @@
 // One finished sample of the whole job.
 import ./calls { CallTree }
-import ./layout { Positive }
+import ./counts { Positive }
 import ./ranges { Ranges, Span }
 
 pub type Sample {

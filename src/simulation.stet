@@ -2,7 +2,8 @@
 import random
 import ./calls { CallTree, Stack }
 import ./collector { Action, Collector, retry_interval }
-import ./layout { Layout, Node, Positive, front_end }
+import ./counts { Positive }
+import ./layout { Layout, Node, front_end }
 import ./messages { Message, Report }
 import ./network { Conditions, Network }
 import ./ranges { Ranges }

@@ -1,6 +1,6 @@
 // The text that a recording is kept in.
 import ./calls { Group, Stack }
-import ./layout { Positive }
+import ./counts { Positive }
 import ./ranges { Span }
 import ./recording { Recording, Roster }
 import ./sample { Sample }

@@ -1,8 +1,8 @@
 // Words what a run found.
 import ./calls { Group }
+import ./counts { Positive }
 import ./diagnosis { Diagnosis, Pick }
 import ./fold
-import ./layout { Positive }
 import ./picture { Room }
 import ./ranges { Ranges }
 import ./sample { Sample }
