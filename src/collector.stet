@@ -1,4 +1,4 @@
-// The rules that each collector follows, the front end included. A collector sees only its own
+// The rules that each collector follows, the top included. A collector sees only its own
 // messages and its timer, and answers each with a list of things to do.
 import ./calls
 import ./layout { Layout, Node }

@@ -2,7 +2,7 @@ import ./helpers { Place, frozen, members, set_of, stacks_of, tree_of }
 
 const parent = Node.collector(0)
 
-// The front end has collectors 1 and 2, they have 3 to 6, and those have two processes each.
+// The top has collectors 1 and 2, they have 3 to 6, and those have two processes each.
 const eight_processes = Layout.new(8, 2)
 
 // A collector of processes 0 and 1, which has just been asked for the first sample.

@@ -4,11 +4,11 @@ import ./ranges { Span }
 
 pub type Fanout = Int where 2 <= it <= 2_147_483_647
 
-// The operator is whoever runs the command, and asks the front end for each sample.
+// The operator is whoever runs the command, and asks the top for each sample.
 pub type Node = operator | collector(Size) | process(Size)
 
 // The collector at the top, which is part of the command. The others are numbered level by level.
-pub const front_end = 0
+pub const top = 0
 
 pub type Layout {
   pub readonly process_count: Positive,
@@ -20,7 +20,7 @@ pub fn Layout.new(process_count: Positive, fanout: Fanout) -> Layout {
   var widths: List<Int> = [process_count.ceil_div(fanout)]
   while widths[0] > 1 { widths.insert(0, widths[0].ceil_div(fanout)) }
 
-  var levels = List<Span>(), first: Size = front_end
+  var levels = List<Span>(), first: Size = top
   for width in widths {
     levels.push(Span { from: first, to: first + width })
     first += width
@@ -29,10 +29,10 @@ pub fn Layout.new(process_count: Positive, fanout: Fanout) -> Layout {
   Layout { process_count, fanout, levels }
 }
 
-// How many collectors there are below the front end, which is also the last one's number.
+// How many collectors there are below the top, which is also the last one's number.
 pub fn Layout.collector_count(self) -> Size { @levels[@levels.size - 1].to - 1 }
 
-// How many hops it takes to get from the front end to a process.
+// How many hops it takes to get from the top to a process.
 pub fn Layout.depth(self) -> Size { @levels.size }
 
 // The children that a collector starts with.

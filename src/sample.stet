@@ -14,7 +14,7 @@ pub type Sample {
   }
   claim every p: Int { not (@tree.processes.holds(p) and @missing.holds(p)) }
 
-// Whoever didn't get a stack to the front end is missing, so no collector has to report a loss.
+// Whoever didn't get a stack to the top is missing, so no collector has to report a loss.
 pub fn Sample.new(process_count: Positive, take tree: CallTree) -> Sample {
   claim result.process_count == process_count and identical(result.tree, old tree)
 

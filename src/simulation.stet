@@ -3,7 +3,7 @@ import random
 import ./calls { CallTree, Stack }
 import ./collector { Action, Collector, retry_interval }
 import ./counts { Positive }
-import ./layout { Layout, Node, front_end }
+import ./layout { Layout, Node, top }
 import ./messages { Message, Report }
 import ./network { Conditions, Network }
 import ./ranges { Ranges }
@@ -39,7 +39,7 @@ type World {
   layout: Layout,
   network: Network<Event>,
   collectors: List<Collector?>,  // by number, with none for one that has crashed
-  // the front end's answer, until the operator takes it
+  // the top's answer, until the operator takes it
   report: (Size, Report)? = none,
 }
 
@@ -115,8 +115,8 @@ pub fn run(plan: Plan, rng: random.Rng, stack_at: fn(Size, Size) -> Frozen<Stack
     lost = report.lost
   }
 
-  top = world.collectors[front_end] else panic("the front end never crashes")
-  findings = top.findings()
+  top_collector = world.collectors[top] else panic("the top never crashes")
+  findings = top_collector.findings()
   Outcome {
     samples,
     still: findings.still(),
@@ -146,16 +146,16 @@ fn World.take_sample(
   proved require @is_honest(stack_at)
   claim @is_honest(stack_at) and is_real_tree(stack_at, number, result.tree)
 
-  @deliver(:operator, :collector(front_end), :ask(number), stack_at)
+  @deliver(:operator, :collector(top), :ask(number), stack_at)
   loop {
     invariant @is_honest(stack_at)
 
     if @report.take() is some((sample, report)) {
-      if sample != number { panic("the front end reports each sample once") }
+      if sample != number { panic("the top reports each sample once") }
       return report
     }
 
-    event = @network.next() else panic("the front end keeps a timer until it has reported")
+    event = @network.next() else panic("the top keeps a timer until it has reported")
     match take event {
       :delivery(from, to, message) => @deliver(from, to, message, stack_at)
       :timer(collector, sample) => @fire_timer(collector, sample)
@@ -202,7 +202,7 @@ fn World.perform(edit self, collector: Size, take actions: List<Action>) {
 }
 
 fn World.send(edit self, from: Node, to: Node, take message: Message) {
-  // The front end is part of the command, so its answers don't cross the network.
+  // The top is part of the command, so its answers don't cross the network.
   if to is :operator {
     @network.schedule(0ms, :delivery(from, to, message))
   } else {

@@ -115,7 +115,7 @@ test "any two collectors can crash at any moment of a sample" {
   }
 }
 
-test "the front end adopts every process if all the collectors crash" {
+test "the top adopts every process if all the collectors crash" {
   crashes = List.filled_by(14, i => Crash { collector: i + 1, sample: 1, after: 0ms })
   outcome = run_in_main(Plan { layout: Layout.new(16, 2), sample_count: 2, crashes })
   expect outcome.samples.all(sample => sample.tree.processes.label(9) == "0-15")
