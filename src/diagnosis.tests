@@ -1,11 +1,10 @@
 import random
-import ./calls { Stack }
 import ./helpers { frozen }
 import ./layout { Layout }
-import ./simulation { Plan }
+import ./simulation { Plan, StackAt }
 
 // Diagnoses three samples of 25 processes, where a group of up to five is unusual if all answer.
-fn diagnose_job(stack_at: fn(Size, Size) -> Frozen<Stack>?) -> Diagnosis {
+fn diagnose_job(stack_at: StackAt) -> Diagnosis {
   diagnose(
     simulation.run(Plan { layout: Layout.new(25, 4), sample_count: 3 }, random.new(1), stack_at)
   )

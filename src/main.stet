@@ -3,7 +3,6 @@
 import cli
 import io
 import random
-import ./calls { Stack }
 import ./counts { Positive }
 import ./faults
 import ./fold { Prefix }
@@ -12,7 +11,7 @@ import ./layout { Fanout, Layout }
 import ./network { Conditions, Percent }
 import ./picture { Room }
 import ./recording { Recording }
-import ./simulation { Outcome, Plan }
+import ./simulation { Outcome, Plan, StackAt }
 import ./stack_file
 import ./summary
 
@@ -88,7 +87,7 @@ fn examine(
   process_count: Positive,
   sample_count: Positive,
   edit rng: random.Rng,
-  stack_at: fn(Size, Size) -> Frozen<Stack>?,
+  stack_at: StackAt,
 ) -> Run {
   plan = plan_run(options, process_count, sample_count, edit rng)
   silent = faults.silent_processes(plan.layout, options.silent, edit rng)

@@ -9,6 +9,9 @@ import ./network { Conditions, Network }
 import ./ranges { Ranges }
 import ./sample { Sample }
 
+// Gives a process's stack in a sample, or none if it doesn't answer. Samples count from 1.
+pub type StackAt = fn(process: Size, sample: Size) -> Frozen<Stack>?
+
 // The collector stops for good, this long after the sample begins.
 pub data Crash { collector: Positive, sample: Positive, after: Duration }
 
@@ -44,40 +47,27 @@ type World {
 }
 
 // Whether process `p` really had this stack in this sample.
-pub spec fn is_real(
-  stack_at: fn(Size, Size) -> Frozen<Stack>?,
-  sample: Int,
-  stack: [Text],
-  p: Int,
-) -> Bool {
+pub spec fn is_real(stack_at: StackAt, sample: Int, stack: [Text], p: Int) -> Bool {
   Size.of(p) is some(process)
     and Size.of(sample) is some(number)
     and stack_at(process, number) is some(real)
     and real.value == stack
 }
 
-pub spec fn is_real_tree(
-  stack_at: fn(Size, Size) -> Frozen<Stack>?,
-  sample: Int,
-  tree: CallTree,
-) -> Bool {
+pub spec fn is_real_tree(stack_at: StackAt, sample: Int, tree: CallTree) -> Bool {
   every stack: [Text], p: Int {
     if tree.ends_at(stack, p) { is_real(stack_at, sample, stack, p) }
   }
 }
 
-spec fn is_honest(
-  stack_at: fn(Size, Size) -> Frozen<Stack>?,
-  from: Node,
-  message: Message,
-) -> Bool {
+spec fn is_honest(stack_at: StackAt, from: Node, message: Message) -> Bool {
   every sample: Int, stack: [Text], p: Int {
     if collector.tells(from, message, sample, stack, p) { is_real(stack_at, sample, stack, p) }
   }
 }
 
 // Whether every stack that's held or on its way anywhere is a real one.
-spec fn World.is_honest(self, stack_at: fn(Size, Size) -> Frozen<Stack>?) -> Bool {
+spec fn World.is_honest(self, stack_at: StackAt) -> Bool {
   (every event: Event {
     if @network.carries(event) and event is :delivery(from, _, message) {
       is_honest(stack_at, from, message)
@@ -93,8 +83,7 @@ spec fn World.is_honest(self, stack_at: fn(Size, Size) -> Frozen<Stack>?) -> Boo
     and if @report is some((sample, report)) { is_real_tree(stack_at, sample, report.tree) }
 }
 
-// `stack_at` gives a process's stack in a sample, or none if it doesn't answer.
-pub fn run(plan: Plan, rng: random.Rng, stack_at: fn(Size, Size) -> Frozen<Stack>?) -> Outcome {
+pub fn run(plan: Plan, rng: random.Rng, stack_at: StackAt) -> Outcome {
   // Whatever crashes or is lost, each sample lists a process only under the stack that it had then.
   claim result.samples.size == plan.sample_count
   claim every index, sample in result.samples {
@@ -138,11 +127,7 @@ fn World.new(plan: Plan, rng: random.Rng) -> World {
 }
 
 // Messages that are still on their way when this returns arrive during the next sample.
-fn World.take_sample(
-  edit self,
-  number: Size,
-  stack_at: fn(Size, Size) -> Frozen<Stack>?,
-) -> Report {
+fn World.take_sample(edit self, number: Size, stack_at: StackAt) -> Report {
   proved require @is_honest(stack_at)
   claim @is_honest(stack_at) and is_real_tree(stack_at, number, result.tree)
 
@@ -164,13 +149,7 @@ fn World.take_sample(
   }
 }
 
-fn World.deliver(
-  edit self,
-  from: Node,
-  to: Node,
-  take message: Message,
-  stack_at: fn(Size, Size) -> Frozen<Stack>?,
-) {
+fn World.deliver(edit self, from: Node, to: Node, take message: Message, stack_at: StackAt) {
   proved require @is_honest(stack_at) and is_honest(stack_at, from, message)
   claim @is_honest(stack_at)
 
