@@ -5,39 +5,39 @@ import ./ranges { Ranges }
 // A process's active calls, outermost first.
 pub type Stack = List<Text>
 
-// A call, along with any more that all of its processes go on to make, so a tree's size goes by its
-// forks and not by its depth. Trees share their branches, so a merge or a report doesn't copy what
-// it leaves alone.
-pub data Call { chain: Chain, tree: Frozen<CallTree> }
+// A run of calls that all of its processes make, and the tree below them. So a tree's size goes by
+// its forks and not by its depth. Trees share their branches, so a merge or a report doesn't copy
+// what it leaves alone.
+pub data Branch { chain: Chain, tree: Frozen<CallTree> }
 
-pub fn Call.frames(self) -> [Text] { @chain.frames() }
+pub fn Branch.frames(self) -> [Text] { @chain.frames() }
 
 // The first of those calls, which tells it from its neighbors.
-fn Call.frame(self) -> read Text { @frames()[0] }
+fn Branch.first_frame(self) -> read Text { @frames()[0] }
 
 pub type CallTree {
-  pub readonly processes: Ranges,  // all whose stacks reach this branch
+  pub readonly processes: Ranges,  // all whose stacks reach this tree
   pub readonly ending: Ranges,     // those whose stacks end here
-  pub readonly calls: List<Call>,
+  pub readonly branches: List<Branch>,
 }
-  // A branch is labeled with just the processes that end in it or below it.
+  // A tree is labeled with just the processes that end in it or below it.
   claim every p: Int {
-    @processes.holds(p) == (@ending.holds(p) or reaches(@calls, p))
+    @processes.holds(p) == (@ending.holds(p) or reaches(@branches, p))
   }
   // No process both ends here and goes on.
-  claim every p: Int { not (@ending.holds(p) and reaches(@calls, p)) }
-  claim are_apart(@calls)
+  claim every p: Int { not (@ending.holds(p) and reaches(@branches, p)) }
+  claim are_apart(@branches)
 
-pub spec fn reaches(calls: [Call], p: Int) -> Bool {
-  any call in calls { call.tree.processes.holds(p) }
+pub spec fn reaches(branches: [Branch], p: Int) -> Bool {
+  any branch in branches { branch.tree.processes.holds(p) }
 }
 
-// The calls are in order of their frames, and no two have the same frame, or a process in common.
-pub spec fn are_apart(calls: [Call]) -> Bool {
-  every i in 0..calls.size {
+// The branches are in order of their first calls, and no two share that call or a process.
+pub spec fn are_apart(branches: [Branch]) -> Bool {
+  every i in 0..branches.size {
     every j in 0..i {
-      calls[j].frame() < calls[i].frame() and every p: Int {
-        not (calls[i].tree.processes.holds(p) and calls[j].tree.processes.holds(p))
+      branches[j].first_frame() < branches[i].first_frame() and every p: Int {
+        not (branches[i].tree.processes.holds(p) and branches[j].tree.processes.holds(p))
       }
     }
   }
@@ -47,12 +47,12 @@ spec fn begins_with(stack: [Text], frames: [Text]) -> Bool {
   frames.size <= stack.size and stack[..frames.size] == frames
 }
 
-spec fn Call.leads_to(self, stack: [Text], p: Int) -> Bool {
+spec fn Branch.leads_to(self, stack: [Text], p: Int) -> Bool {
   begins_with(stack, @frames()) and @tree.ends_at(stack[@frames().size..], p)
 }
 
-spec fn leads_to(calls: [Call], stack: [Text], p: Int) -> Bool {
-  any call in calls { call.leads_to(stack, p) }
+spec fn leads_to(branches: [Branch], stack: [Text], p: Int) -> Bool {
+  any branch in branches { branch.leads_to(stack, p) }
 }
 
 // Whether following `stack` down the tree leads to an ending that lists process `p`.
@@ -60,8 +60,8 @@ pub spec fn CallTree.ends_at(self, stack: [Text], p: Int) -> Bool {
   claim if result { @processes.holds(p) }
 
   if stack.size == 0 { return @ending.holds(p) }
-  any call in @calls {
-    begins_with(stack, call.frames()) and call.tree.ends_at(stack[call.frames().size..], p)
+  any branch in @branches {
+    begins_with(stack, branch.frames()) and branch.tree.ends_at(stack[branch.frames().size..], p)
   }
 }
 
@@ -69,9 +69,9 @@ pub spec fn CallTree.ends_at(self, stack: [Text], p: Int) -> Bool {
 pub proof fn has_one_stack(tree: CallTree, a: [Text], b: [Text], p: Int) {
   claim if tree.ends_at(a, p) and tree.ends_at(b, p) { a == b }
 
-  if tree.calls.first_where(call => call.tree.processes.holds(p)) is some(call) {
-    depth = call.frames().size
-    if depth <= a.size and depth <= b.size { has_one_stack(call.tree, a[depth..], b[depth..], p) }
+  if tree.branches.first_where(branch => branch.tree.processes.holds(p)) is some(branch) {
+    depth = branch.frames().size
+    if depth <= a.size and depth <= b.size { has_one_stack(branch.tree, a[depth..], b[depth..], p) }
   }
 }
 
@@ -79,42 +79,44 @@ pub proof fn has_one_stack(tree: CallTree, a: [Text], b: [Text], p: Int) {
 pub spec fn CallTree.stack_of(self, p: Int) -> [Text] {
   claim if @processes.holds(p) { @ends_at(result, p) }
 
-  call = @calls.first_where(each => each.tree.processes.holds(p)) else return []
-  call.frames() + call.tree.stack_of(p)
+  branch = @branches.first_where(each => each.tree.processes.holds(p)) else return []
+  branch.frames() + branch.tree.stack_of(p)
 }
 
-// The branch that `stack` leads to.
-pub spec fn CallTree.branch_at(self, stack: [Text]) -> CallTree? {
+// The subtree that `stack` leads to.
+pub spec fn CallTree.subtree_at(self, stack: [Text]) -> CallTree? {
   if stack.size == 0 { return self }
-  call = try @calls.first_where(each => each.frame() == stack[0])
-  if begins_with(stack, call.frames()) {
-    call.tree.branch_at(stack[call.frames().size..])
+  branch = try @branches.first_where(each => each.first_frame() == stack[0])
+  if begins_with(stack, branch.frames()) {
+    branch.tree.subtree_at(stack[branch.frames().size..])
   } else {
     none
   }
 }
 
-// The stacks in a branch are the whole tree's stacks that start with the way to it.
-pub proof fn branch_continues(tree: CallTree, stack: [Text], rest: [Text], p: Int) {
-  claim if tree.branch_at(stack) is some(branch) {
-    tree.ends_at(stack + rest, p) == branch.ends_at(rest, p)
+// The stacks in a subtree are the whole tree's stacks that start with the way to it.
+pub proof fn subtree_continues(tree: CallTree, stack: [Text], rest: [Text], p: Int) {
+  claim if tree.subtree_at(stack) is some(subtree) {
+    tree.ends_at(stack + rest, p) == subtree.ends_at(rest, p)
   }
 
-  if stack.size > 0 and tree.calls.first_where(each => each.frame() == stack[0]) is some(call) {
-    if begins_with(stack, call.frames()) {
-      branch_continues(call.tree, stack[call.frames().size..], rest, p)
+  if stack.size > 0
+      and tree.branches.first_where(each => each.first_frame() == stack[0]) is some(branch) {
+    if begins_with(stack, branch.frames()) {
+      subtree_continues(branch.tree, stack[branch.frames().size..], rest, p)
     }
   }
 }
 
-pub proof fn branch_of_branch(tree: CallTree, stack: [Text], rest: [Text]) {
-  claim if tree.branch_at(stack) is some(branch) {
-    identical(tree.branch_at(stack + rest), branch.branch_at(rest))
+pub proof fn subtree_of_subtree(tree: CallTree, stack: [Text], rest: [Text]) {
+  claim if tree.subtree_at(stack) is some(subtree) {
+    identical(tree.subtree_at(stack + rest), subtree.subtree_at(rest))
   }
 
-  if stack.size > 0 and tree.calls.first_where(each => each.frame() == stack[0]) is some(call) {
-    if begins_with(stack, call.frames()) {
-      branch_of_branch(call.tree, stack[call.frames().size..], rest)
+  if stack.size > 0
+      and tree.branches.first_where(each => each.first_frame() == stack[0]) is some(branch) {
+    if begins_with(stack, branch.frames()) {
+      subtree_of_subtree(branch.tree, stack[branch.frames().size..], rest)
     }
   }
 }
@@ -122,7 +124,7 @@ pub proof fn branch_of_branch(tree: CallTree, stack: [Text], rest: [Text]) {
 pub fn empty() -> CallTree {
   claim every p: Int { not result.processes.holds(p) }
 
-  CallTree { processes: ranges.empty(), ending: ranges.empty(), calls: [] }
+  CallTree { processes: ranges.empty(), ending: ranges.empty(), branches: [] }
 }
 
 // The tree of one process's stack.
@@ -133,17 +135,17 @@ pub fn of_stack(process: Size, stack: Frozen<Stack>) -> CallTree {
   }
 
   processes = ranges.single(process)
-  tip = CallTree { processes, ending: processes, calls: [] }
+  tip = CallTree { processes, ending: processes, branches: [] }
   whole = chain.of_stack(stack) else return tip
-  of_call(Call { chain: whole, tree: Frozen.of(tip) })
+  of_branch(Branch { chain: whole, tree: Frozen.of(tip) })
 }
 
-fn of_call(take call: Call) -> CallTree {
-  CallTree { processes: call.tree.processes, ending: ranges.empty(), calls: [call] }
+fn of_branch(take branch: Branch) -> CallTree {
+  CallTree { processes: branch.tree.processes, ending: ranges.empty(), branches: [branch] }
 }
 
 // The tree below the first `depth` calls of the chain.
-fn Call.below(self, depth: Size) -> Frozen<CallTree> {
+fn Branch.below(self, depth: Size) -> Frozen<CallTree> {
   require depth <= @frames().size
   claim identical(result.processes, @tree.processes)
   claim every stack: [Text], p: Int {
@@ -152,7 +154,7 @@ fn Call.below(self, depth: Size) -> Frozen<CallTree> {
   }
 
   if depth == @frames().size { return @tree }
-  Frozen.of(of_call(Call { chain: @chain.part(depth, @frames().size), tree: @tree }))
+  Frozen.of(of_branch(Branch { chain: @chain.part(depth, @frames().size), tree: @tree }))
 }
 
 pub fn CallTree.without(self, gone: Ranges) -> CallTree {
@@ -167,27 +169,28 @@ pub fn CallTree.without(self, gone: Ranges) -> CallTree {
   gone_here = @processes.intersection(gone)
   if gone_here.is_empty() { return self }
 
-  var calls = List<Call>()
-  for at, call in @calls {
-    invariant every kept in calls {
-      any k in 0..at { @calls[k].frame() == kept.frame() }
+  var branches = List<Branch>()
+  for at, branch in @branches {
+    invariant every kept in branches {
+      any k in 0..at { @branches[k].first_frame() == kept.first_frame() }
     }
 
     invariant every p: Int {
-      reaches(calls, p) == (reaches(@calls[..at], p) and not gone_here.holds(p))
+      reaches(branches, p) == (reaches(@branches[..at], p) and not gone_here.holds(p))
     }
 
     invariant every stack: [Text], p: Int {
-      leads_to(calls, stack, p) == (leads_to(@calls[..at], stack, p) and not gone_here.holds(p))
+      leads_to(branches, stack, p)
+        == (leads_to(@branches[..at], stack, p) and not gone_here.holds(p))
     }
 
-    tree = call.tree.without(gone_here)
+    tree = branch.tree.without(gone_here)
     if not tree.processes.is_empty() {
-      calls.push(Call { chain: call.chain, tree: Frozen.of(tree) })
+      branches.push(Branch { chain: branch.chain, tree: Frozen.of(tree) })
     }
   }
 
-  CallTree { processes: @processes.minus(gone_here), ending: @ending.minus(gone_here), calls }
+  CallTree { processes: @processes.minus(gone_here), ending: @ending.minus(gone_here), branches }
 }
 
 // Merges two trees that have no process in common.
@@ -201,12 +204,12 @@ fn join(a: CallTree, b: CallTree) -> CallTree {
     result.ends_at(stack, p) == (a.ends_at(stack, p) or b.ends_at(stack, p))
   }
 
-  calls = join_calls(a.calls, b.calls)
-  CallTree { processes: a.processes.union(b.processes), ending: a.ending.union(b.ending), calls }
+  branches = join_branches(a.branches, b.branches)
+  CallTree { processes: a.processes.union(b.processes), ending: a.ending.union(b.ending), branches }
 }
 
-// Goes through both lists once, since every process of a recorded job may have its own call.
-fn join_calls(a: [Call], b: [Call]) -> List<Call> {
+// Goes through both lists once, since every process of a recorded job may have its own branch.
+fn join_branches(a: [Branch], b: [Branch]) -> List<Branch> {
   proved require are_apart(a) and are_apart(b)
   proved require every p: Int { not (reaches(a, p) and reaches(b, p)) }
   claim are_apart(result)
@@ -215,44 +218,45 @@ fn join_calls(a: [Call], b: [Call]) -> List<Call> {
     leads_to(result, stack, p) == (leads_to(a, stack, p) or leads_to(b, stack, p))
   }
 
-  var calls = List<Call>(), i = 0, j = 0
+  var branches = List<Branch>(), i = 0, j = 0
   while i < a.size or j < b.size {
-    invariant every call in calls {
-      (i == a.size or call.frame() < a[i].frame()) and (j == b.size or call.frame() < b[j].frame())
+    invariant every branch in branches {
+      (i == a.size or branch.first_frame() < a[i].first_frame())
+        and (j == b.size or branch.first_frame() < b[j].first_frame())
     }
 
     invariant every p: Int {
-      reaches(calls, p) == (reaches(a[..i], p) or reaches(b[..j], p))
+      reaches(branches, p) == (reaches(a[..i], p) or reaches(b[..j], p))
     }
 
     invariant every stack: [Text], p: Int {
-      leads_to(calls, stack, p) == (leads_to(a[..i], stack, p) or leads_to(b[..j], stack, p))
+      leads_to(branches, stack, p) == (leads_to(a[..i], stack, p) or leads_to(b[..j], stack, p))
     }
 
-    if j == b.size or (i < a.size and a[i].frame() < b[j].frame()) {
-      calls.push(a[i])
+    if j == b.size or (i < a.size and a[i].first_frame() < b[j].first_frame()) {
+      branches.push(a[i])
       i += 1
-    } else if i == a.size or b[j].frame() < a[i].frame() {
-      calls.push(b[j])
+    } else if i == a.size or b[j].first_frame() < a[i].first_frame() {
+      branches.push(b[j])
       j += 1
     } else {
-      calls.push(join_twins(a[i], b[j]))
+      branches.push(join_twins(a[i], b[j]))
       i += 1
       j += 1
     }
   }
 
-  calls
+  branches
 }
 
-// Merges two calls that start alike, and forks where their chains part ways.
-fn join_twins(a: Call, b: Call) -> Call {
-  proved require a.frame() == b.frame()
+// Merges two branches that start alike, and forks where their chains part ways.
+fn join_twins(a: Branch, b: Branch) -> Branch {
+  proved require a.first_frame() == b.first_frame()
   proved require every p: Int {
     not (a.tree.processes.holds(p) and b.tree.processes.holds(p))
   }
 
-  claim result.frame() == a.frame()
+  claim result.first_frame() == a.first_frame()
   claim every p: Int {
     result.tree.processes.holds(p) == (a.tree.processes.holds(p) or b.tree.processes.holds(p))
   }
@@ -262,7 +266,7 @@ fn join_twins(a: Call, b: Call) -> Call {
   }
 
   depth = a.frames().common_prefix(b.frames()).size
-  Call { chain: a.chain.part(0, depth), tree: Frozen.of(join(a.below(depth), b.below(depth))) }
+  Branch { chain: a.chain.part(0, depth), tree: Frozen.of(join(a.below(depth), b.below(depth))) }
 }
 
 // Merges two trees. A process that's in both keeps its stack from this one.
@@ -292,23 +296,23 @@ pub fn CallTree.groups(self) -> List<Group> {
 
   var groups = List<Group>()
   if not @ending.is_empty() { groups.push(Group { stack: [], processes: @ending }) }
-  for at, call in @calls {
+  for at, branch in @branches {
     invariant every p: Int {
-      is_grouped(groups, p) == (@ending.holds(p) or reaches(@calls[..at], p))
+      is_grouped(groups, p) == (@ending.holds(p) or reaches(@branches[..at], p))
     }
 
     invariant every p: Int { times_grouped(groups, p) <= 1 }
 
-    groups.append(call.groups())
+    groups.append(branch.groups())
   }
 
   groups
 }
 
-fn Call.groups(self) -> List<Group> {
+fn Branch.groups(self) -> List<Group> {
   claim every group in result {
     group.stack.size > 0
-      and group.stack[0] == @frame()
+      and group.stack[0] == @first_frame()
       and every p: Int { group.processes.holds(p) == @leads_to(group.stack, p) }
   }
 
@@ -363,10 +367,10 @@ pub fn CallTree.agreeing(self, other: CallTree) -> Ranges {
   }
 
   var same: List<Ranges> = [@ending.intersection(other.ending)]
-  for at, call in @calls {
+  for at, branch in @branches {
     invariant every p: Int {
       if ranges.any_holds(same, p) {
-        other.processes.holds(p) and (@ending.holds(p) or reaches(@calls[..at], p))
+        other.processes.holds(p) and (@ending.holds(p) or reaches(@branches[..at], p))
       }
     }
 
@@ -375,23 +379,27 @@ pub fn CallTree.agreeing(self, other: CallTree) -> Ranges {
     }
 
     invariant every stack: [Text], p: Int {
-      if leads_to(@calls[..at], stack, p) { ranges.any_holds(same, p) == other.ends_at(stack, p) }
-    }
-
-    invariant every stack: [Text], p: Int {
-      if other.ends_at(stack, p) and reaches(@calls[..at], p) {
-        ranges.any_holds(same, p) == leads_to(@calls[..at], stack, p)
+      if leads_to(@branches[..at], stack, p) {
+        ranges.any_holds(same, p) == other.ends_at(stack, p)
       }
     }
 
-    if other.call_named(call.frame()) is some(twin) { same.push(call.agreeing(twin)) }
+    invariant every stack: [Text], p: Int {
+      if other.ends_at(stack, p) and reaches(@branches[..at], p) {
+        ranges.any_holds(same, p) == leads_to(@branches[..at], stack, p)
+      }
+    }
+
+    if other.branch_starting_with(branch.first_frame()) is some(twin) {
+      same.push(branch.agreeing(twin))
+    }
   }
 
   ranges.union_of(same)
 }
 
-fn Call.agreeing(self, twin: Call) -> Ranges {
-  proved require @frame() == twin.frame()
+fn Branch.agreeing(self, twin: Branch) -> Ranges {
+  proved require @first_frame() == twin.first_frame()
   claim every p: Int {
     if result.holds(p) { @tree.processes.holds(p) and twin.tree.processes.holds(p) }
   }
@@ -408,7 +416,7 @@ fn Call.agreeing(self, twin: Call) -> Ranges {
   @below(depth).agreeing(twin.below(depth))
 }
 
-fn CallTree.call_named(self, frame: Str) -> read Call? {
-  call = try @calls.get(@calls.partition_point(each => each.frame() < frame))
-  if call.frame() == frame { call } else { none }
+fn CallTree.branch_starting_with(self, frame: Str) -> read Branch? {
+  branch = try @branches.get(@branches.partition_point(each => each.first_frame() < frame))
+  if branch.first_frame() == frame { branch } else { none }
 }

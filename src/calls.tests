@@ -8,9 +8,9 @@ fn listed(place: Place?) -> List<Text> {
 
 test "shared calls are stored once, with the ranges of all that pass through" {
   tree = tree_of([:barrier, :barrier, :solve, :exit, none, :barrier])
-  [main] = tree.calls else panic("expected one outermost call")
+  [main] = tree.branches else panic("expected one outermost call")
   expect main.tree.processes.label(9) == "0-3,5"
-  expect main.tree.calls.map(call => "{call.frame()} {call.tree.processes.label(9)}")
+  expect main.tree.branches.map(branch => "{branch.first_frame()} {branch.tree.processes.label(9)}")
     == ["barrier 3", "solve 0-2,5"]
   expect tree.groups().map(group => "{group.stack.join(" ")}: {group.processes.label(9)}")
     == ["main barrier: 3", "main solve: 2", "main solve barrier: 0-1,5"]
@@ -26,7 +26,9 @@ test "a merge lists each process once, with its stack from the first tree that h
   }
 }
 
-fn branch_count(tree: CallTree) -> Int { tree.calls.sum(call => 1 + branch_count(call.tree)) }
+fn branch_count(tree: CallTree) -> Int {
+  tree.branches.sum(branch => 1 + branch_count(branch.tree))
+}
 
 // Every collector keeps trees, so a large job can't afford a branch for each call of a deep stack.
 test "a tree's size goes by how many stacks it has, and not by their depth" (places: List<Place?>) {
@@ -36,9 +38,9 @@ test "a tree's size goes by how many stacks it has, and not by their depth" (pla
 
 // Each call in the tree, with the processes that make it.
 fn labeled_calls(tree: CallTree) -> List<Text> {
-  tree.calls.flat_map(call => {
-    label = call.tree.processes.label(9)
-    call.frames().map(frame => "{frame} {label}") + labeled_calls(call.tree)
+  tree.branches.flat_map(branch => {
+    label = branch.tree.processes.label(9)
+    branch.frames().map(frame => "{frame} {label}") + labeled_calls(branch.tree)
   })
 }
 

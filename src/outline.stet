@@ -12,7 +12,7 @@ pub type Outline =
 
 // How many of the tree's groups have `size` processes.
 pub spec fn groups_in(tree: CallTree, size: Int) -> Int {
-  one_if_sized(tree.ending, size) + tree.calls.sum(call => groups_in(call.tree, size))
+  one_if_sized(tree.ending, size) + tree.branches.sum(branch => groups_in(branch.tree, size))
 }
 
 pub spec fn one_if_sized(processes: Ranges, size: Int) -> Int {
@@ -29,13 +29,13 @@ pub spec fn Outline.accounts_for(self, size: Int) -> Int {
 }
 
 // Whether each line lists just the processes that the tree has at the calls which lead to that
-// line. `tree` is the branch that this part hangs from.
+// line. `tree` is the subtree that this part hangs from.
 pub spec fn Outline.is_true_to(self, tree: CallTree) -> Bool {
   match self {
     :group(frames, processes) => every p: Int { processes.holds(p) == tree.ends_at(frames, p) }
-    :fork(frames, processes, parts) => tree.branch_at(frames) is some(branch)
-      and identical(processes, branch.processes)
-      and every part in parts { part.is_true_to(branch) }
+    :fork(frames, processes, parts) => tree.subtree_at(frames) is some(subtree)
+      and identical(processes, subtree.processes)
+      and every part in parts { part.is_true_to(subtree) }
     :hidden(_) => true
   }
 }
@@ -83,7 +83,7 @@ fn outline_of(tree: CallTree, take frames: Stack, shown: Ranges) -> Outline {
   }
 
   claim every above: CallTree {
-    if identical(above.branch_at(old frames), some(tree)) { result.is_true_to(above) }
+    if identical(above.subtree_at(old frames), some(tree)) { result.is_true_to(above) }
   }
 
   claim every p: Int {
@@ -96,25 +96,25 @@ fn outline_of(tree: CallTree, take frames: Stack, shown: Ranges) -> Outline {
 
   claim every p: Int { result.times_listed(p) >= 0 }
 
-  if tree.calls.is_empty() {
+  if tree.branches.is_empty() {
     prove every above: CallTree, p: Int {
-      if identical(above.branch_at(frames), some(tree)) {
+      if identical(above.subtree_at(frames), some(tree)) {
         above.ends_at(frames, p) == tree.ending.holds(p)
       }
     } by {
-      calls.branch_continues(above, frames, [], p)
+      calls.subtree_continues(above, frames, [], p)
     }
 
     return :group(frames, tree.ending)
   }
 
-  if tree.ending.is_empty() and tree.calls is [only] {
+  if tree.ending.is_empty() and tree.branches is [only] {
     prove every above: CallTree {
-      if identical(above.branch_at(frames), some(tree)) {
-        identical(above.branch_at(frames + only.frames()), some(only.tree))
+      if identical(above.subtree_at(frames), some(tree)) {
+        identical(above.subtree_at(frames + only.frames()), some(only.tree))
       }
     } by {
-      calls.branch_of_branch(above, frames, only.frames())
+      calls.subtree_of_subtree(above, frames, only.frames())
     }
 
     return outline_of(only.tree, frames + only.frames(), shown)
@@ -127,34 +127,34 @@ fn outline_of(tree: CallTree, take frames: Stack, shown: Ranges) -> Outline {
     hidden.push(tree.ending.count())
   }
 
-  for at, call in tree.calls {
+  for at, branch in tree.branches {
     invariant every size: Int {
       if size > 0 {
         parts.sum(part => part.accounts_for(size)) + hidden.count_of(size)
           == one_if_sized(tree.ending, size)
-            + tree.calls[..at].sum(done => groups_in(done.tree, size))
+            + tree.branches[..at].sum(done => groups_in(done.tree, size))
       }
     }
 
     invariant every part in parts { part.is_true_to(tree) }
     invariant every p: Int {
       parts.sum(part => part.times_listed(p))
-        <= if tree.ending.holds(p) or calls.reaches(tree.calls[..at], p) { 1 } else { 0 }
+        <= if tree.ending.holds(p) or calls.reaches(tree.branches[..at], p) { 1 } else { 0 }
     }
 
     invariant every p: Int {
       parts.sum(part => part.times_listed(p))
-        >= if shown.holds(p) and (tree.ending.holds(p) or calls.reaches(tree.calls[..at], p)) {
+        >= if shown.holds(p) and (tree.ending.holds(p) or calls.reaches(tree.branches[..at], p)) {
           1
         } else {
           0
         }
     }
 
-    if call.tree.processes.intersection(shown).is_empty() {
-      hidden.append(group_sizes(call.tree))
+    if branch.tree.processes.intersection(shown).is_empty() {
+      hidden.append(group_sizes(branch.tree))
     } else {
-      parts.push(outline_of(call.tree, call.frames(), shown))
+      parts.push(outline_of(branch.tree, branch.frames(), shown))
     }
   }
 
@@ -170,16 +170,16 @@ fn group_sizes(tree: CallTree) -> List<Int> {
 
   var sizes = List<Int>()
   if not tree.ending.is_empty() { sizes.push(tree.ending.count()) }
-  for at, call in tree.calls {
+  for at, branch in tree.branches {
     invariant every size: Int {
       if size > 0 {
         sizes.count_of(size)
           == one_if_sized(tree.ending, size)
-            + tree.calls[..at].sum(done => groups_in(done.tree, size))
+            + tree.branches[..at].sum(done => groups_in(done.tree, size))
       }
     }
 
-    sizes.append(group_sizes(call.tree))
+    sizes.append(group_sizes(branch.tree))
   }
 
   sizes
