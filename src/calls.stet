@@ -60,9 +60,7 @@ pub spec fn CallTree.ends_at(self, stack: [Text], p: Int) -> Bool {
   claim if result { @processes.holds(p) }
 
   if stack.size == 0 { return @ending.holds(p) }
-  any branch in @branches {
-    begins_with(stack, branch.frames()) and branch.tree.ends_at(stack[branch.frames().size..], p)
-  }
+  leads_to(@branches, stack, p)
 }
 
 // A process is never at two stack endings.
@@ -353,7 +351,7 @@ pub fn CallTree.differing(self, other: CallTree) -> Ranges {
 }
 
 // The processes that have the same stack in both trees.
-pub fn CallTree.agreeing(self, other: CallTree) -> Ranges {
+fn CallTree.agreeing(self, other: CallTree) -> Ranges {
   claim every stack: [Text], p: Int {
     if @ends_at(stack, p) { result.holds(p) == other.ends_at(stack, p) }
   }
