@@ -59,14 +59,14 @@ fn Candidates.of_group(group: StillGroup, state: Str) -> Candidates {
   Candidates { members: group.members, state: "{state} in {last_calls(group.place)}" }
 }
 
-fn is_gone(life: Life<Place>) -> Bool { life is [.., none, none] }
+fn misses_last_two(life: Life<Place>) -> Bool { life is [.., none, none] }
 
 fn last_calls(place: Place) -> Text { stack(place.frames).last_items(2).join(" > ") }
 
 fn candidates_in_order(lives: [Life<Place>]) -> List<Candidates> {
   silent = numbers_where(lives.size, p => answers_of(lives[p]).is_empty())
-  vanished = numbers_where(lives.size, p => is_gone(lives[p]) and not silent.has(p))
-  moving = movers(lives).filter(p => not is_gone(lives[p]))
+  vanished = numbers_where(lives.size, p => misses_last_two(lives[p]) and not silent.has(p))
+  moving = movers(lives).filter(p => not misses_last_two(lives[p]))
   common = common_groups(lives)
 
   var kinds = unusual_groups(lives).map(group => Candidates.of_group(group, "stuck"))

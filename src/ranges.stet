@@ -13,6 +13,8 @@ pub spec fn covers(spans: [Span], n: Int) -> Bool {
   any span in spans { span.from <= n < span.to }
 }
 
+// This is opaque so that proofs elsewhere go by the claims below, and don't search through spans.
+// Without that, the proof of shortening a tree runs out of time.
 pub spec fn Ranges.holds(self, n: Int) -> Bool {
   opaque
 

@@ -1,8 +1,9 @@
 // Words what a run found.
 import ./calls { Group }
 import ./counts { Positive }
-import ./diagnosis { Diagnosis, Pick }
+import ./diagnosis { Diagnosis }
 import ./fold
+import ./picks { Pick }
 import ./picture { Room }
 import ./ranges { Ranges }
 import ./sample { Sample }
@@ -36,7 +37,8 @@ pub fn write(
     sections.push("Never moved, but too common to be unusual:\n{group_lines(found.common, room)}")
   }
 
-  if not found.picks.is_empty() { sections.push(picks_section(found.picks, room)) }
+  chosen = picks.choose(found, outcome)
+  if not chosen.is_empty() { sections.push(picks_section(chosen, room)) }
   sections.join("\n")
 }
 
@@ -103,9 +105,9 @@ fn group_lines(groups: [Group], room: Room) -> Text {
   text
 }
 
-fn picks_section(picks: [Pick], room: Room) -> Text {
+fn picks_section(chosen: [Pick], room: Room) -> Text {
   var text = "Processes to debug:\n"
-  for pick in picks {
+  for pick in chosen {
     state = match pick.reason {
       :stuck(group) => "stuck in {innermost(group, room)}"
       :possibly_stuck(group) => "possibly stuck in {innermost(group, room)}"
