@@ -1,6 +1,8 @@
 // Plain ways to build and read ranges, call trees and jobs, for the tests of several modules.
 import ./calls { CallTree, Stack }
+import ./counts { Positive }
 import ./ranges { Ranges }
+import ./style { Style }
 
 pub type UpToFour = Int where 1 <= it <= 4
 pub type UpToEight = Int where 1 <= it <= 8
@@ -69,6 +71,11 @@ pub fn tree_of(places: [Place?]) -> CallTree {
 pub fn stacks_of(tree: CallTree, process: Int) -> List<Text> {
   groups = tree.groups().filter(group => members(group.processes).has(process))
   groups.map(group => group.stack.join(" "))
+}
+
+// Folds nothing, and draws just the last sample.
+pub fn plain_style(groups: Positive, ranges: Positive) -> Style {
+  Style { groups, ranges, folds: [], draws_every_sample: false, first_sample: 1 }
 }
 
 // The numbers below `count` that pass the test.

@@ -9,10 +9,10 @@ import ./fold { Prefix }
 import ./job { Job }
 import ./layout { Fanout, Layout }
 import ./network { Conditions, Percent }
-import ./picture { Room }
 import ./recording { Recording }
 import ./simulation { Outcome, Plan, StackAt }
 import ./stack_file
+import ./style { Style }
 import ./summary
 
 // Merges the call stacks of a made-up or recorded job, and shows which processes are stuck.
@@ -44,6 +44,16 @@ Options is cli.Cli {
 }
 
 fn Options.first_sample(self) -> Positive { @from else 1 }
+
+fn Options.style(self) -> Style {
+  Style {
+    groups: @groups,
+    ranges: @ranges,
+    folds: @fold,
+    draws_every_sample: @every_sample,
+    first_sample: @first_sample(),
+  }
+}
 
 // `cli.read` keeps a repeated option's last value, which would silently ignore a file. It takes no
 // value that looks like an option unless it's joined to its own, so counting the names is exact.
@@ -181,8 +191,7 @@ fn main() -> u8 {
     if file.path() is none { return 0 }
   }
 
-  room = Room { groups: options.groups, ranges: options.ranges, folds: options.fold }
-  text = summary.write(run.plan, run.outcome, room, options.every_sample, options.first_sample())
+  text = summary.write(run.plan, run.outcome, options.style())
   io.with_stdout(add => add(text)) catch e {
     return io.report(1, "stuck: the output is incomplete: {e}")
   }

@@ -1,22 +1,19 @@
 // Draws a call tree as text, with a line for each branch.
 import ./calls { CallTree, Stack }
-import ./counts { Positive }
-import ./fold { Prefix }
+import ./fold
 import ./outline { Outline }
 import ./ranges { Ranges }
+import ./style { Style }
 
-// How much of a tree to show.
-pub data Room { groups: Positive, ranges: Positive, folds: List<Prefix> = [] }
-
-type Canvas { suspects: Ranges, room: Room, count_width: Size, text: Text = "" }
+type Canvas { suspects: Ranges, style: Style, count_width: Size, text: Text = "" }
 
 // `suspects` has the processes of each unusual group, in the order of their list.
-pub fn draw(tree: CallTree, suspects: [Ranges], room: Room) -> Text {
+pub fn draw(tree: CallTree, suspects: [Ranges], style: Style) -> Text {
   if tree.processes.is_empty() { return "" }
 
   count_width = "{tree.processes.count()}".size
-  var canvas = Canvas { suspects: ranges.union_of(suspects), room, count_width }
-  canvas.add(outline.shorten(tree, suspects, room.groups), [], "", "")
+  var canvas = Canvas { suspects: ranges.union_of(suspects), style, count_width }
+  canvas.add(outline.shorten(tree, suspects, style.groups), [], "", "")
   canvas.text
 }
 
@@ -47,9 +44,9 @@ fn Canvas.add(edit self, part: Outline, above: Stack, stem: Str, indent: Str) {
 // A branch inside a folded call loses its name but keeps its line, which gives its group's size.
 fn Canvas.branch(self, above: Stack, frames: Stack, if_no_frames: Str, processes: Ranges) -> Text {
   stack = above + frames
-  shown = fold.excerpt(stack, @room.folds).below(above.size)
+  shown = fold.excerpt(stack, @style.folds).below(above.size)
   name = if shown.is_empty() { Text(if_no_frames) } else { shown.text() }
-  "{name}  [{processes.label(@room.ranges)}]"
+  "{name}  [{processes.label(@style.ranges)}]"
 }
 
 // A suspect may share its stack with processes that are only passing through.

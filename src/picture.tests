@@ -1,5 +1,5 @@
 import ./drawn_tree { check_picture, read_picture, read_sizes }
-import ./helpers { Place, UpToEight, set_of, tree_of }
+import ./helpers { Place, UpToEight, plain_style, set_of, tree_of }
 import ./messages { Report }
 
 test "a drawn branch lists just its processes, and every other group's size is given" (
@@ -14,11 +14,8 @@ test "a drawn branch lists just its processes, and every other group's size is g
   }
 
   suspects = by_place.values()
-  picture = draw(tree_of(places), suspects.map(group => set_of(group)), Room {
-    groups,
-    ranges: places.size + 1,
-  })
-
+  style = plain_style(groups, places.size + 1)
+  picture = draw(tree_of(places), suspects.map(group => set_of(group)), style)
   check_picture(picture, places, suspects, groups)
 }
 
@@ -36,7 +33,7 @@ test "a picture with every kind of line" {
     :main,
     :helper,
   ])
-  expect draw(tree, [set_of([0]), set_of([6])], Room { groups: 3, ranges: 2 }).lines() == [
+  expect draw(tree, [set_of([0]), set_of([6])], plain_style(groups: 3, ranges: 2)).lines() == [
     "  11  (all)  [0-10]",
     "   9  ├─ main  [0-6,8-9]",
     "   7  │  ├─ solve  [0-4,6 +1 more]",
@@ -50,17 +47,16 @@ test "a picture with every kind of line" {
 
 test "groups that part ways inside a folded call keep their lines, marks and hidden sizes" {
   tree = tree_of([:solve, :barrier, :solve, :barrier, :barrier, :exit, :recursion, :main, :main])
-  expect draw(tree, [set_of([0]), set_of([6])], Room { groups: 4, ranges: 2, folds: ["main"] })
-      .lines()
-    == [
-      "  9  main  [0-8]",
-      "  6  ├─ …  [0-4,6]",
-      "  3  │  ├─ …  [1,3-4]",
-      "  2  │  ├─ …  [0,2]  ← 1 stuck",
-      "  1  │  └─ …  [6]  ← stuck",
-      "  2  ├─ (no further call)  [7-8]",
-      "  1  └─ … hidden: 1 group of 1",
-    ]
+  style = Style { ..plain_style(groups: 4, ranges: 2), folds: ["main"] }
+  expect draw(tree, [set_of([0]), set_of([6])], style).lines() == [
+    "  9  main  [0-8]",
+    "  6  ├─ …  [0-4,6]",
+    "  3  │  ├─ …  [1,3-4]",
+    "  2  │  ├─ …  [0,2]  ← 1 stuck",
+    "  1  │  └─ …  [6]  ← stuck",
+    "  2  ├─ (no further call)  [7-8]",
+    "  1  └─ … hidden: 1 group of 1",
+  ]
 }
 
 test "the line for hidden groups gives every size, however many there are" (
@@ -77,7 +73,7 @@ test "hundreds of groups with deep stacks are each shown whole, or counted" {
   tree = messages.combine(reports).tree
 
   groups = each(1, 150)
-  reading = read_picture(draw(tree, [], Room { groups, ranges: 300 }))
+  reading = read_picture(draw(tree, [], plain_style(groups, ranges: 300)))
   expect reading.shown.size == groups
   expect reading.hidden.map(each => each.1) == List.filled(150 - groups, 2)
   for frames, processes in reading.shown {

@@ -2,7 +2,7 @@
 import random
 import ./crowds { Crowd, Crowds, Habit, lives_of, max_samples }
 import ./drawn_tree { check_picture, read_sizes }
-import ./helpers { Life, Place, UpToFour, expand, frozen, numbers_where }
+import ./helpers { Life, Place, UpToFour, expand, frozen, numbers_where, plain_style }
 import ./layout { Layout }
 import ./network { Conditions }
 import ./model {
@@ -22,8 +22,8 @@ fn printed(
     frozen((try lives[process][sample - 1]).frames)
   })
 
-  room = Room { groups: max_groups, ranges: lives.size, folds }
-  text = write(plan, outcome, room, draws_every_sample)
+  style = Style { ..plain_style(max_groups, lives.size), folds, draws_every_sample }
+  text = write(plan, outcome, style)
   text.split_text("\n\n").map(section => Text(section.trim_end())).split_off(1)
 }
 
@@ -172,7 +172,7 @@ test "the doubtful pick counts toward the five, and a large group is never doubt
 test "the overview gives the lost messages whenever there are any" (loss: UpToFour, seed: Int) {
   plan = Plan { layout: Layout.new(4, 4), sample_count: 5, conditions: Conditions { loss } }
   outcome = simulation.run(plan, random.new(seed), (_, _) => frozen("main"))
-  expect overview(plan, outcome, Room { groups: 1, ranges: 1 }).cut('\n').1
+  expect overview(plan, outcome, plain_style(groups: 1, ranges: 1)).cut('\n').1
     == match outcome.dropped {
       0 => ""
       else => "The network lost {outcome.dropped} of {outcome.sent} messages.\n"
