@@ -3,69 +3,16 @@
 import cli
 import io
 import random
+import ./command_line { Options, complain, read_options, refusal }
 import ./counts { Positive }
 import ./faults
-import ./fold { Prefix }
 import ./job { Job }
-import ./layout { Fanout, Layout }
-import ./network { Conditions, Percent }
+import ./layout { Layout }
+import ./network { Conditions }
 import ./recording { Recording }
 import ./simulation { Outcome, Plan, StackAt }
 import ./stack_file
-import ./style { Style }
 import ./summary
-
-// Merges the call stacks of a made-up or recorded job, and shows which processes are stuck.
-data Options {
-  stacks: cli.FileOrDash?,  // examine this recording, and not a made-up job
-  from: Positive?,          // skip the recording's samples before this one
-  job: job.Kind?,           // what goes wrong in the made-up job (ring by default)
-  processes: Positive?,     // how many processes it has (4096 by default)
-  fanout: Fanout = 16,      // how many children a collector starts with
-  samples: Positive?,       // how many times to collect the stacks (5 by default)
-  seed: Int = 1,            // the same seed repeats the same run
-  loss: Percent = 0,        // the percentage of messages that are lost
-  delay: Duration = 10ms,   // the longest that a message takes
-  crash: List<Positive>,    // crash this collector during the run
-  crashes: Size = 0,        // crash this many others, chosen at random
-  silent: Size = 0,         // how many processes never answer
-  groups: Positive = 10,    // how many groups to show in a tree or a list
-  ranges: Positive = 4,     // how many ranges to show in a label
-  fold: List<Prefix>,       // leave out the inside of calls whose names begin with this
-  every_sample: Bool,       // draw each sample's tree, and not just the last
-  save: cli.FileOrDash?,    // save the samples as a recording, or with -, print just that
-}
-  where stacks is none or (job is none and processes is none and samples is none),
-    "--job, -n and --samples can't be used with --stacks",
-    from is none or stacks is not none, "--from needs --stacks"
-
-Options is cli.Cli {
-  job as "--job", processes as "-n --processes", crash as "--crash NUMBER", fold as "--fold PREFIX"
-}
-
-fn Options.first_sample(self) -> Positive { @from else 1 }
-
-fn Options.style(self) -> Style {
-  Style {
-    groups: @groups,
-    ranges: @ranges,
-    folds: @fold,
-    draws_every_sample: @every_sample,
-    first_sample: @first_sample(),
-  }
-}
-
-// `cli.read` keeps a repeated option's last value, which would silently ignore a file. It takes no
-// value that looks like an option unless it's joined to its own, so counting the names is exact.
-fn read_options() -> Options {
-  for name in ["--stacks", "--save"] {
-    if Env.args().count(argument => argument.cut('=').0 == name) > 1 {
-      fail cli.invalid("stuck", "{name} can't be given more than once")
-    }
-  }
-
-  cli.read<Options>("stuck")
-}
 
 data Run { plan: Plan, outcome: Outcome }
 
@@ -79,11 +26,11 @@ fn plan_run(
   count = layout.collector_count()
   named = Set.of(options.crash)
   if named.any(number => number > count) {
-    fail cli.invalid("stuck", "--crash names a collector that isn't there: this tree has {count}")
+    fail refusal("--crash names a collector that isn't there: this tree has {count}")
   }
 
   if named.size + options.crashes > count {
-    fail cli.invalid("stuck", "there are more crashes than collectors: this tree has {count}")
+    fail refusal("there are more crashes than collectors: this tree has {count}")
   }
 
   conditions = Conditions { loss: options.loss, max_delay: options.delay }
@@ -110,9 +57,7 @@ fn examine(
 
 fn examine_made_up_job(options: Options) -> Run {
   count = options.processes else 4096
-  if options.silent > count {
-    fail cli.invalid("stuck", "--silent is more than --processes")
-  }
+  if options.silent > count { fail refusal("--silent is more than --processes") }
 
   var rng = random.new(options.seed)
 
@@ -141,14 +86,12 @@ fn examine_recording(options: Options, take whole: Recording) -> Run {
   }
 
   last = whole.samples.size
-  recorded = whole.starting_at(options.first_sample()) else fail cli.invalid(
-    "stuck",
-    "--from names a sample that isn't there: the recording has {last}",
-  )
+  recorded = whole.starting_at(options.first_sample())
+    else fail refusal("--from names a sample that isn't there: the recording has {last}")
 
   count = recorded.process_count
   if options.silent > count {
-    fail cli.invalid("stuck", "--silent is more than the recording's processes: it has {count}")
+    fail refusal("--silent is more than the recording's processes: it has {count}")
   }
 
   var rng = random.new(options.seed)
@@ -175,9 +118,9 @@ fn main() -> u8 {
   options = read_options() catch e { return cli.report(e) }
   run = take_samples(options) catch e {
     return match e {
-      cli.Error(refusal) => cli.report(refusal)
-      io.Error(reason) => io.report(2, "stuck: can't read the recording: {reason}")
-      stack_file.BadFile(reason) => io.report(2, "stuck: {reason}")
+      cli.Error(reason) => cli.report(reason)
+      io.Error(reason) => complain(2, "can't read the recording: {reason}")
+      stack_file.BadFile(reason) => complain(2, "{reason}")
     }
   }
 
@@ -185,16 +128,14 @@ fn main() -> u8 {
   if options.save is some(file) {
     saved = stack_file.write(run.plan.layout.process_count, run.outcome.samples)
     io.save_or_print(file.path(), add => add(saved)) catch e {
-      return io.report(1, "stuck: can't save the recording: {e}")
+      return complain(1, "can't save the recording: {e}")
     }
 
     if file.path() is none { return 0 }
   }
 
   text = summary.write(run.plan, run.outcome, options.style())
-  io.with_stdout(add => add(text)) catch e {
-    return io.report(1, "stuck: the output is incomplete: {e}")
-  }
+  io.with_stdout(add => add(text)) catch e { return complain(1, "the output is incomplete: {e}") }
 
   0
 }
