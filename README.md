@@ -1,28 +1,24 @@
 # Where Everyone Is Stuck
 
-A job hangs on four thousand processors. This command makes up such a job, or reads a recording of
-yours, and has a tree of collectors merge its call stacks on the way up, over a simulated network.
-The collectors compare successive samples, and adopt the children of any that crash. It prints the
-merged call tree, the unusual groups that never moved, and a few processes to debug.
+When a job hangs on four thousand processors, nobody can read every call stack. This command takes
+several samples of the stacks, merges them into one call tree, and picks a few processes to debug.
+It works on a job that it makes up, or on a recording of yours. A tree of collectors does the
+merging over a simulated network, where messages can be lost and collectors can crash.
 
-## Running it
-`stet build` writes the program to tmp/main.
+## Try it on a made-up job
+`stet build` writes the program to tmp/main. Here two of the job's processes never answer:
 
 ```
-$ tmp/main --crashes 3 --loss 5 --silent 2 --groups 5
-Took 5 samples of 4,096 processes through 272 collectors, in 2.356s of simulated time.
-The network lost 2,608 of 51,810 messages.
-Adopted the children of 3 collectors that stopped answering  [108,157,191]
+$ tmp/main --silent 2 --groups 3 --ranges 2
+Took 5 samples of 4,096 processes through 272 collectors, in 2.118s of simulated time.
 
-Sample 5: 4,094 reported, 2 missing  [3820,3920]
-  4094  main > time_step  [0-3819,3821-3919,3921-4095]
-  4092  ├─ MPI_Barrier > progress_engine  [0-2878,2881-3819,3821-3919,3921-4095]
-  1647  │  ├─ poll_network  [0-47,64-79,128-159,208-239 +1519 more]
-   992  │  │  ├─ (no further call)  [0-15,32-47,144-159,224-239 +928 more]
-   655  │  │  └─ … hidden: 1 group of 655
-   894  │  ├─ sched_yield  [96-111,176-191,288-303,576-591 +830 more]
-   799  │  ├─ poll_shared_memory  [112-127,160-175,192-207,272-287 +735 more]
-   752  │  └─ … hidden: 1 group of 752
+Sample 5: 4,094 reported, 2 missing  [1603,2351]
+  4094  main > time_step  [0-1602,1604-2350 +1744 more]
+  4092  ├─ MPI_Barrier > progress_engine  [0-1602,1604-2350 +1742 more]
+  1645  │  ├─ poll_network  [0-47,64-79 +1581 more]
+   991  │  │  ├─ (no further call)  [0-15,32-47 +959 more]
+   654  │  │  └─ … hidden: 1 group of 654
+  2447  │  └─ … hidden: 1 group of 895, 1 group of 800, 1 group of 752
      2  └─ exchange_halo  [2879-2880]
      1     ├─ MPI_Waitall > futex_wait  [2880]  ← stuck
      1     └─ pack_buffer > pthread_mutex_lock  [2879]  ← stuck
@@ -36,37 +32,38 @@ Unusual groups that never moved (of up to 63 processes):
 Processes to debug:
   2879: stuck in pack_buffer > pthread_mutex_lock
   2880: stuck in MPI_Waitall > futex_wait
-  3820: missing from every sample (one of 2)
+  1603: missing from every sample (one of 2)
   0: still moving (one of 4,092)
 ```
 
-Each line of the tree has a count of processes, the calls that they share, and their numbers. A
-*group* is the processes whose stacks end in the same place. `+928 more` counts the processes that
-a label has no room for, and `(no further call)` is those whose stacks end at the line it hangs from.
-A tree with more than `--groups` groups keeps the stuck ones, in the order of the unusual list, and
-then the largest.
+Each line of the tree gives a count of processes, the calls that they share, and their numbers.
+`+N more` counts those that a label has no room for.
+
+A process *never moved* if it answered for at least two samples, always with the same stack. A
+*group* is the processes whose stacks end in the same place. The groups that never moved go in three
+lists, by a *limit* on their size. That's the square root of how many processes moved or never
+moved, rounded down, and at least 1.
+- A group over the limit is *common*, and is taken to be waiting for the others.
+- A smaller one is *doubtful*, or "possibly stuck", if each of its processes is missing from at
+  least half of the samples.
+- Any other is *unusual*, and is marked as stuck.
 
 ```
-tmp/main --job deadlock                         # or ring, storage or healthy
-tmp/main --job healthy --groups 99 --ranges 999 # leave nothing out
-tmp/main -n 64 --fanout 4 --crash 1 --crash 5   # a collector and its child both crash
-tmp/main --loss 60 --every-sample               # watch processes go missing
-tmp/main --samples 6 --loss 60                  # some are only possibly stuck
-tmp/main --help
+tmp/main --job deadlock                        # or ring, storage or healthy
+tmp/main -n 64 --fanout 4 --crash 1 --crash 5  # a collector and its child both crash
+tmp/main --loss 60 --every-sample              # watch processes go missing
+tmp/main --help                                # list every option
 ```
 
-The same options give the same run, and `--seed` gives another. 4,096 processes take under a tenth
-of a second, 100,000 about 2 seconds, and a million about 30 seconds and 650 MB. A slow
-network costs more, since every repeated answer is compared: `--delay 1s` takes 20 to 30 times as
-long.
+The same options give the same run, and `--seed` gives another.
 
-## Examining your own job
-`--stacks FILE` reads a recording in UTF-8, and `--stacks -` reads standard input. A process that
-moves and then hangs is "still moving", so skip the samples from before the hang with `--from`.
+## Examine your own job
+Write its stacks as a recording in UTF-8, and name the file with `--stacks`, or give `-` for
+standard input. A process that moves and then hangs counts as moving, so skip the samples from
+before the hang with `--from`.
 
 ```
-$ cat hang.txt
-# a checkpoint that never finishes
+$ cat > hang.txt <<'END'
 processes 8
 sample
 0-7 main;setup
@@ -76,6 +73,7 @@ sample
 sample
 0-5,7 main;solve;MPI_Allreduce
 6 main;checkpoint;fsync
+END
 $ tmp/main --stacks hang.txt --from 2
 Took 2 samples of 8 processes through 0 collectors, in 38ms of simulated time.
 
@@ -97,168 +95,119 @@ Processes to debug:
   0: waiting in solve > MPI_Allreduce (one of 7)
 ```
 
-- `processes N` comes first, and each `sample` begins the next sample, counting from 1.
-- A stack's line has numbers and ranges joined by commas, then spaces or tabs, then 1 to 1,000 calls
-  joined by `;`, outermost first. A name can't be empty, or have an ASCII control character.
-- A sample lists a process at most once. One that it leaves out doesn't answer for that sample.
-- Blank lines, lines that begin with `#`, and spaces and tabs around a line or a name are ignored.
+`processes N` comes first, and each `sample` begins the next sample, counting from 1. A stack's line
+has process numbers and ranges, and then 1 to 1,000 calls, outermost first. A sample lists a process
+at most once, and one that it leaves out is missing. Blank lines and lines that begin with `#` are
+ignored. A bad recording exits with 2, and the message names its first bad line.
 
-A bad recording exits with 2, and says what's wrong with its first bad line. The recording takes the
-place of `--job`, `-n` and `--samples`, and the other options work as usual.
+Two more options work on either kind of job:
+- `--save FILE` replaces FILE with a recording of the samples, without their missing processes.
+  `--save -` prints that in place of the report.
+- `--fold PREFIX` *folds* each call whose name begins with PREFIX, so the report writes a stack only
+  as far as its outermost folded call. With `--fold MPI_`, `main;MPI_Wait;progress;poll` is written
+  as `main > MPI_Wait > …`. You can give several prefixes. Only the names change.
 
-`--save FILE` keeps any run's samples as a recording, as they reached the top, so without the
-processes that were missing. It replaces the file, and `--save -` prints the recording in place of
-the report. Reading it back gives the same samples. The findings can differ if the first run had
-faults, since it may have learned from stacks that were in no sample. Giving `--stacks` or `--save`
-more than once exits with 2.
+## Limits
+The findings can be wrong:
+- Only stacks are compared. A busy process that's caught in the same place each time looks stuck,
+  and one that polls inside a folded call is "still moving".
+- A stuck process can be doubtful if enough of its answers are lost or late, as with
+  `-n 16 --delay 800ms`.
+- Two picks are guesses. The smallest common group may be a hung machine or just bystanders. A
+  process that's missing from the last two samples may only have had its messages lost or delayed.
+- In a tiny job, the rare process may be the bystander, as in `--job deadlock -n 3`.
 
-Deep stacks cost little when most processes share a line. The limits are very long files, deep stacks
-that mostly differ, and slow networks. Each call that's written in the file takes about 75 bytes of
-memory, so a file of over 50 million calls needs more than 4 GB. For five samples:
+Large jobs, slow networks, long files and deep stacks that differ all cost time or memory. Each call
+that's written in a file takes about 75 bytes, so 50 million of them need about 4 GB.
 
-| The recording | Takes about |
+| Five samples of | Take about |
 |-|-|
-| 100,000 processes on one line of 1,000 calls, or with a few elsewhere | 3 seconds and 50 MB |
-| The same, with `--delay 1s` | 50 seconds and 600 MB |
-| A line for each of 100,000 processes, with the same 22 calls | 3 seconds and 700 MB |
-| The same, with stacks that all differ | 6 to 14 seconds and 1.3 GB |
-| A line for each of 30,000 processes, with 1,000 calls that differ (290 MB) | 13 seconds and 11 GB |
+| 4,096 made-up processes | a tenth of a second or less |
+| 100,000 made-up processes | 2 seconds |
+| a million made-up processes | 30 seconds and 650 MB |
+| a made-up job with `--delay 1s` | 20 to 30 times as long |
+| 100,000 processes that mostly share one line of 1,000 calls | 3 seconds and 50 MB |
+| the same, with `--delay 1s` | 50 seconds and 600 MB |
+| 100,000 processes with a line each, of the same 22 calls | 3 seconds and 700 MB |
+| the same, with stacks that all differ | 6 to 14 seconds and 1.3 GB |
+| 30,000 processes with a line each, of 1,000 calls that differ (290 MB) | 13 seconds and 11 GB |
 
-Thousands of deep stacks that part ways at hundreds of depths are slower still: two samples of 4,000
-such stacks take about 10 seconds.
-
-## Leaving out the inside of library calls
-`--fold PREFIX` *folds* each call whose name begins with PREFIX, in a made-up or a recorded job. The
-report writes a stack only as far as its outermost folded call, and ` > …` stands for any more. With
-`--fold MPI_ --fold pthread_`:
-
-| The stack | Is written as |
-|-|-|
-| `main;halo;MPI_Wait;progress;poll` | `main > halo > MPI_Wait > …` |
-| `main;halo;MPI_Wait` | `main > halo > MPI_Wait` |
-| `main;dump;MPI_File_sync;pthread_join;futex_wait` | `main > dump > MPI_File_sync > …` |
-
-Give as many prefixes as you like, in any order. Case matters, no character is a wildcard, and an
-empty prefix exits with 2. A process to debug gets the last two calls that are still named, as in
-`6: stuck in halo > MPI_Wait > …`.
-
-Only the names change. `--save` still writes whole stacks, and whole stacks are still compared, so a
-process that polls inside a folded call is "still moving". Groups that differ only inside one keep
-their own lines, sizes and stuck marks, and in a tree they're named just `…`:
-
-```
-  8  main > halo > MPI_Wait > …  [0-7]
-  7  ├─ …  [0-5,7]
-  1  └─ …  [6]  ← stuck
-```
+Deep stacks that part ways at hundreds of depths are slower still: two samples of 4,000 such stacks
+take about 10 seconds.
 
 ## How it works
-A collector that's asked for a sample asks its children, and asks again every 50 ms. A child
-collector replies that it's working until it has its report. After eight asks in a row with no
-reply, a process is left out of that sample, and a collector's children are adopted by the asker.
+Each collector asks its children for a sample, and asks again every 50 ms. After eight asks in a row
+with no reply, it leaves a process out of that sample, or adopts a collector's children. The
+collector at the *top* is the command itself. [NOTES.md](NOTES.md) has the finer rules.
 
-A group that never moved is *unusual* if its size is within the *limit*: the square root, rounded
-down, of those that moved plus those that never moved, and at least 1. A larger one is *common*,
-and is taken to be waiting for the others.
-
-A group within the limit is *doubtful*, and not unusual, when each of its processes is in the
-missing list of at least half of the samples: 2 of 4, or 3 of 5. A stack that came too late for its
-sample doesn't help. Doubtful groups have their own list, headed "Possibly stuck", and a tree
-doesn't mark them.
-
-Up to five processes are picked to debug, and none twice. They come in this order: one from each
-unusual group, one from the first doubtful group, one that's missing from every sample, one that
-*vanished* (it's in some sample, but neither of the last two), one from the smallest common group,
-one from the largest, and one that's still moving.
-
-| In src/ | |
+| In src/ | What it holds |
 |-|-|
-| collector, messages, layout | the rules that each node follows, and the shape of the tree |
-| ranges, chain, calls, sample, motion | sets of numbers, runs of calls, merged stacks, and comparing samples |
-| network, simulation, job, faults | the simulated world |
-| diagnosis, outline, fold, picture, summary, main | the findings, and the command that prints them |
+| main, command_line, sampling | the command, its options and the planning of a run |
+| job, recording, stack_file | made-up jobs, recorded jobs and a recording's text |
+| collector, messages, layout | the rules that each node follows, and the tree of collectors |
+| simulation, network, faults | the simulated world |
+| calls, chain, ranges, counts | call trees, runs of calls, sets of numbers and counts |
+| sample, motion, diagnosis, picks | a sample, who moved, the three lists and whom to debug |
+| summary, style, picture, outline, fold | the report, and how it's drawn, shortened and folded |
+| end_to_end/ | tests of the whole command, whose recordings and reports are in test/ |
 
-## Where it can be wrong
-- Only stacks are compared, so a busy process that's caught in the same place each time looks stuck.
-- A process that's really stuck can be doubtful, if enough of its answers are lost or late, as with
-  `-n 16 --delay 800ms`.
-- The pick from the smallest common group is a guess. A hung machine can be too large to be unusual,
-  but that group may just as well be bystanders too.
-- So is the pick that's missing from the last two samples, since lost or late messages can make a
-  healthy process vanish.
-- In a tiny job, the rare process may be the bystander. `--job deadlock -n 3` calls it stuck, and
-  the deadlocked pair waiting.
+`stet prove` checks the proofs, and `stet test --scripts` runs the tests.
 
-## What's proved, and what's tested
+## What's proved
 The proofs cover what a run works out, if it finishes. They don't cover reading the options or a
-recording's text, or writing the text that's printed or saved.
+recording's text, or writing what's printed or saved.
 
-**Proved of the samples,** whatever crashes or is lost or late:
-- In each sample, every process is at exactly one stack ending or in the missing list.
-- A sample lists a process only under the stack that it really had in that sample. That it's listed
-  at all, and not missing, is only tested.
-- Just a recording's samples from `--from` on are taken, each with its own stacks.
-- Each range that's read from a recording gives its stack to just its own processes. It's refused as
-  a repeat exactly when the sample already has one of them.
-- Merging the collectors' reports drops no process. A branch's ranges hold just the processes that
-  end in it or below it.
-- A saved sample has each process that reported, once and under its own stack, and no others.
-- No file is written until the options and the recording are accepted, and the samples are taken.
+**The samples are true,** whatever crashes or is lost or late.
+- In each sample, every process is at exactly one stack ending or in the missing list. It's listed
+  only under the stack that it really had then.
+- Just a recording's samples from `--from` on are taken. Each range gives its stack to just its own
+  processes, and is refused as a repeat exactly when the sample already has one of them.
+- Merging drops no process, and a branch's ranges hold just those that end in it or below it.
+- A saved sample has just the processes that reported, each once and under its own stack. Nothing is
+  saved until the options and the recording are accepted, and the samples are taken.
 
-**Proved of each collector by itself,** whatever messages reach it and in whatever order:
-- It asks every child, and keeps asking. Within a sample, it gives up only on one that leaves too
-  many asks in a row unanswered. If that's a collector, it adopts its children into the same sample.
-- When it finishes a sample, it sends its report to everyone who asked. The report has every process
-  in the answers that came in time.
+**Each collector keeps its rules,** whatever messages reach it.
+- It keeps asking every child. Within a sample, it gives up only on one that leaves too many asks in
+  a row unanswered. If that's a collector, it adopts its children into the same sample.
+- When it finishes a sample, it sends everyone who asked a report with every process whose answer
+  came in time.
 - It reports a process as moved exactly when it has had two different stacks of it, or was told that
-  it moved, however late the word came.
-- It counts a process as never moved exactly when it has its stacks for at least two samples, in
-  time or not, they're all the same, and it wasn't told that it moved.
+  it moved. Any other process never moved if it answered for at least two samples, however late.
 
-**Proved of the findings.** These rules take the run's word for who moved and who never did. That
-its word matches the job's real stacks is only tested.
-- Every process that never moved is in exactly one group of the unusual, doubtful and common lists,
-  under its own stack. None that moved is in any.
-- A group is unusual exactly when it's within the limit and one of its processes is at a stack
-  ending in more than half of the samples. The others within the limit are doubtful, and the rest
-  are common. Common groups come largest first, and the other two lists smallest first.
-- A group of two or more is common if it's over half of the processes that moved or never moved.
-- At most five processes are picked to debug, and none twice. One that's called stuck is in an
-  unusual group, possibly stuck in a doubtful one, and waiting in a common one. One that's called
-  missing from every sample is in none, and one that's missing from the last two has vanished. One
-  that's called still moving has moved, and isn't missing from both of the last two.
+**The findings follow from the run's word** on who moved and who never did.
+- Every process that never moved is in exactly one group of the three lists, under its own stack,
+  and none that moved is in any. Each group is in the list that's defined for it above. Common
+  groups come largest first, and the others smallest first.
+- A group of two or more is common if it's over half of those that moved or never moved.
+- At most five processes are picked, and none twice. One that's called stuck, possibly stuck or
+  waiting is in an unusual, doubtful or common group, and one that's called missing is missing from
+  those samples. One that's still moving has moved, and isn't missing from both of the last two.
 - Unless all five picks are used, there's one in every unusual group, the first doubtful group, and
-  the smallest and largest common groups, and one among the vanished if there are any.
+  the smallest and largest common groups. There's also one among any that have *vanished*, by being
+  in some sample but neither of the last two.
 
-**Proved of shortening and folding:**
-- A shortened tree shows each group or keeps its size. Before folding, each group or fork that it
-  shows has its own stack and just its own processes. No process is in two of its groups.
+**Shortening and folding keep what matters.**
+- A shortened tree shows each group once or keeps its size. Before folding, each group or fork that
+  it shows has its own stack and just its own processes.
 - Given the unusual groups, even the shortest tree shows the first, if any of its processes is in
   that sample. That the report hands them over is only tested.
-- Folding one stack keeps just its calls up to and including the outermost folded one, or all of
-  them if none is folded, and says whether any were left out.
+- Folding a stack keeps just its calls up to and including the outermost folded one, if there is
+  one, and says whether any were left out.
 
-**Checked as it runs,** on every sample: no stack comes from outside the job, and the top
-collector's report is for the sample that was asked for.
+Two rules are checked on every sample as it's taken: no stack comes from outside the job, and the
+top's report is for the sample that was asked for.
 
-**Only tested,** mostly on generated jobs, crashes, losses and delays:
+## What's only tested
+Most of these tests use generated jobs, crashes, losses and delays.
 - Every sample ends, and every process has one place in the tree of collectors.
-- The collectors together get the answers to the top, along with who moved, and the findings are the
-  top collector's.
-- With no loss, no `--silent` and delays under 200 ms, crashes cost no process, and a sample has all
-  that the recording lists.
-- A recording's text is read rightly, or its first bad line is named. A saved one reads back as the
-  same samples.
-- The printed text is right, including its ranges, its counts, its stuck marks, its hidden sizes and
-  the shortening of its lists. Tests read it back, and compare it with a plain model of the job.
-- The report names no call inside a folded one. Folding changes nothing else in the report, and
-  nothing that's saved.
-- The order of the picks, which process stands for its kind, and that the always missing and the
-  moving get a pick.
-- Which other groups a shortened tree keeps, and which fork a hidden size hangs from.
-- The 50 ms and the eight asks in "How it works", and which collectors the report says stopped
-  answering.
-- Speed: adopting in a large job, and recordings of 100,000 different two-call stacks, 1,000
-  different stacks of 1,000 calls, or 100,000 processes that mostly share one stack of 1,000 calls.
-  Memory is only measured by hand.
-- The simulated network's losses and delays, the made-up jobs and the options.
+- The collectors together get the answers to the top, and its word on who moved matches the job's
+  real stacks. With no loss, no `--silent` and delays under 200 ms, crashes cost no process, and a
+  sample has all that the recording lists.
+- A recording is read rightly, or its first bad line is named. A saved one reads back the same.
+- The printed report matches a plain model of the job. That covers its ranges, counts, stuck marks
+  and hidden sizes, which groups it keeps, and the order and choice of the picks.
+- The report names no call inside a folded one. Folding changes nothing else that's printed or
+  saved.
+- Collectors keep to the 50 ms and the eight asks, and the report names those that fell silent.
+- The options, the made-up jobs and the simulated network behave as described.
+- Large jobs, large recordings and deep stacks finish in time. Memory is only measured by hand.
