@@ -21,37 +21,36 @@ None.
 15. If the first unusual group has a process in a sample, that sample's tree shows it, however short the tree is.
 
 ## Other rules
-- A process "never moved" if it answered for at least two samples, with the same stack every time. One answer shows nothing either way.
-- One move counts for the whole run, so a process that moves and then hangs is "still moving", unless `--from` skips the move or it's missing from the last two samples.
-- Each hidden group's own size is given, and not just their total.
-- The findings, and so rule 4, go only by what reaches the top. A lower collector passes up who moved, but not who answered twice, and what it knows is lost if its reports are.
-- Rule 5 needs messages to get through. If eight asks in a row go unanswered, through loss or delay, the process is missing from that sample. It's asked again in the next.
-- A slow collector can't be told from a crashed one, so its children are adopted too. Adoption lasts for the rest of the run, and a crashed collector doesn't restart.
-- Any collector can crash, but the top, which is the command itself, never does.
-- A crash comes at a moment that the seed chooses. One that nobody noticed, as when it comes after the collector's last report, isn't printed.
+### Collectors and the network
 - Processes are numbered from 0. Collectors are numbered from 1, level by level from the top.
-- A move counts if any collector saw it and got word to the top, even if that sample's stack was lost on the way, or the word came late or from a collector that had been given up on.
-- A stack that comes too late for its sample leaves the process missing from that sample, but still counts as its answer when samples are compared. So a process can be stuck, possibly stuck or moving, and missing from every sample.
-- A group's size is of those known never to have moved.
-- Groups aren't split. One process that's in more than half of the samples makes its whole group unusual, and a group over the limit is common however often it's missing.
-- The doubtful list comes straight after the unusual one, and only when it has a group. Each list has its own allowance of `--groups`.
-- A shortened tree keeps the groups that have stuck processes first, in the order of the unusual list, and then the largest. An unusual group with none of its processes in a sample takes up no room in that tree. Doubtful processes aren't marked or counted as stuck there, or kept first.
-- Rule 15 is about the group's line. Its label is still cut to `--ranges`, so where others pass through the same stack, the stuck process may be among the `+N more`.
-- Unusual and doubtful groups are listed smallest first, with ties going to the one that has the lowest process. Common groups are listed in just the opposite order.
-- At most five processes are picked: one from each unusual group, smallest first, then one from the first doubtful group, one that's missing from every sample, one that has vanished, one from the last common group if there are several, even if it's hidden, one from the first, and one that moves. Each is the lowest-numbered of its kind that answered in the last sample, or else just the lowest. None is picked twice. The one that moves is chosen and counted among those that are in at least one of the last two samples, or in the only one.
-- A process has vanished if it's in some sample that was taken, but missing from both of the last two, whether or not it moved. A late stack doesn't help. Its pick's "one of N" counts all that have vanished, even those that are picked for another reason.
+- Any collector but the top can crash, at a moment that the seed chooses, and it doesn't restart. A crash that nobody noticed, as when it comes after the collector's last report, isn't printed.
+- Rule 5 needs messages to get through. A process that's given up on, through loss or delay, is asked again in the next sample. A collector that's waiting for its own children replies that it's working, but one whose replies are slow can't be told from a crashed one, so its children are adopted too. Adoption lasts for the rest of the run.
 - Delays are whole milliseconds.
-- Counts on the command line go up to 2,147,483,647, as MPI's process numbers do, though memory runs out long before.
-- A bad option exits with 2, as does asking for more crashes than there are collectors. Finding stuck processes still exits with 0.
-- A recording is refused with exit code 2, nothing on standard output and the number of its first bad line, even if that's in a sample that `--from` skips. For a process that's listed twice, the bad line is the one that repeats it.
-- A recording may begin with a byte-order mark, its numbers may have leading zeros, and any run of spaces and tabs may follow `processes`.
-- `--job`, `-n` and `--samples` are refused with `--stacks`, even at their default values. `--from` is refused without it, or if there's no such sample.
-- A second `--stacks` or `--save` is refused with exit code 2, even with the same value. Any other option that takes one value keeps its last.
+
+### The findings
+- The findings, and so rule 4, go only by what reaches the top. A lower collector passes up who moved, but not who answered twice, and what it knows is lost if its reports are. One answer shows nothing either way.
+- Late word counts when samples are compared: a stack that missed its sample, or news of a move, even from a collector that was given up on or about a stack that was lost. But the process is still missing from that sample, so a late stack doesn't keep it from being doubtful or vanishing. It can be stuck, possibly stuck or moving, and yet missing from every sample.
+- A group's size is of those known never to have moved, and a group is never split between lists.
+- Among unusual or doubtful groups of one size, the one with the lowest process comes first. Among common groups, it comes last.
+- The picks come in this order: one from each unusual group, one from the first doubtful group, one that's missing from every sample, one that has vanished, whether or not it moved, one from the last common group if there are several, even if it's hidden, one from the first, and one that's still moving. Each is the lowest-numbered of its kind not yet picked that answered in the last sample, or else just the lowest. Its "one of N" counts all of its kind, even those picked for another reason. The still moving are those that moved and are in one of the last two samples, or in the only one.
+
+### The report
+- The doubtful list comes straight after the unusual one, and only when it has a group. Each list has its own allowance of `--groups`, and each hidden group's own size is given.
+- A tree with more than `--groups` groups keeps those that have stuck processes, in the order of the unusual list, and then the largest. An unusual group that's wholly missing from the sample takes up no room, and doubtful processes aren't marked or kept first. Rule 15 is about the group's line, so a stuck process that shares its stack with passers-by may be among the label's `+N more`.
+- `(no further call)` is the processes whose stacks end at the line that it hangs from, even if that's a folded call.
+- Groups that differ only inside a folded call keep their own lines, sizes and stuck marks. A tree names them just `…`, and a list may write them alike. A pick gives the last two calls that are still named.
+- A prefix is matched exactly: case matters, no character is a wildcard, and it isn't trimmed. The order of prefixes makes no difference.
+
+### Recordings
+- A stack's line has numbers and ranges joined by commas, then spaces or tabs, then names joined by `;`. A name can't be empty or have an ASCII control character. Spaces and tabs around a line or a name are ignored, and any run of them may follow `processes`. A byte-order mark and leading zeros are allowed.
+- A refused recording prints nothing on standard output. A bad line counts even in a sample that `--from` skips. For a process that's listed twice, the bad line is the one that repeats it.
 - The samples that `--from` skips count for nothing, so crashes come in those that are taken. Headings keep the recording's numbers, but a saved recording starts again from 1.
 - The recording is saved before the report is printed. If it can't be, the run exits with 1, prints no report and leaves any old file as it was.
-- Five samples with a line for each of 100,000 processes take seconds, not minutes, in any order, and even if no two stacks are the same, so long as the stacks are shallow.
-- Five samples of 100,000 processes that share a stack of 1,000 calls take under a minute and 4 GB, also when a few are elsewhere. Very long files, deep stacks that mostly differ and slow networks have the limits in README.md.
-- `--fold` changes only how stacks are written. Who moved, the groups, their order, `--groups` and the picks all go by whole stacks, so two groups can be written alike.
-- A fork inside a folded call keeps every line, with its ranges and stuck marks.
-- In a tree, stacks that end at a folded call are still `(no further call)`. Those that end at a fork inside it are `…`.
-- A prefix isn't trimmed, so one that's just a space is accepted. An empty one is refused even with `--save -`, which prints no report.
+- A saved recording can give other findings than a run with faults did, since that run may have learned from stacks that were in no sample.
+- Five samples of 100,000 processes take under a minute if their stacks are shallow, even with a different line for each, in any order. They take under a minute and 4 GB if all but a few share a stack of 1,000 calls. A slow network is an exception to both.
+
+### Options
+- Finding stuck processes still exits with 0, and a bad option exits with 2. That includes asking for more crashes than there are collectors, and an empty prefix, even with `--save -`.
+- `--job`, `-n` and `--samples` are refused with `--stacks`, even at their default values. `--from` is refused without it, or if there's no such sample.
+- A second `--stacks` or `--save` is refused, even with the same value. Any other option that takes one value keeps its last.
+- Counts go up to 2,147,483,647, as MPI's process numbers do, though memory runs out long before.
