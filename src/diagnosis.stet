@@ -85,11 +85,13 @@ pub spec fn Diagnosis.is_fair(self, outcome: Outcome) -> Bool {
     and every group in @common { not is_rare(group, outcome) }
 }
 
+pub spec fn Diagnosis.is_in_order(self) -> Bool {
+  is_smallest_first(@unusual) and is_smallest_first(@doubtful) and is_largest_first(@common)
+}
+
 pub fn diagnose(outcome: Outcome) -> Diagnosis {
   claim result.lists_once(outcome.still)
-  claim result.is_fair(outcome)
-  claim is_smallest_first(result.unusual) and is_smallest_first(result.doubtful)
-  claim is_largest_first(result.common)
+  claim result.is_fair(outcome) and result.is_in_order()
 
   // However many answers are lost, a crowd that's most of those who were compared isn't blamed.
   claim every group in result.unusual + result.doubtful {

@@ -66,7 +66,7 @@ pub spec fn represents(picks: [Pick], is_of_kind: fn(Int) -> Bool) -> Bool {
 }
 
 pub fn choose(found: Diagnosis, outcome: Outcome) -> List<Pick> {
-  proved require found.lists_once(outcome.still)
+  proved require found.lists_once(outcome.still) and found.is_fair(outcome) and found.is_in_order()
   claim result.size <= 5 and are_distinct(result)
   claim every chosen in result { chosen.is_fair(found, outcome) }
 
